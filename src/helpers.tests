@@ -1,9 +1,26 @@
 // Helpers that several test files share.
-import ./offices { Office, Roster, Weight }
+import ./chain { Checkpoint, CheckpointId, Tree }
+import ./offices { Office, OfficeId, Roster, Weight }
 
 // The offices are named o0, o1 and so on.
 pub fn roster_of(weights: [Weight]) -> Roster {
   var roster = Roster()
   for id, weight in weights { roster.add(Office { name: "o{id}", weight }) }
   roster
+}
+
+// A line of empty checkpoints above `root`. Each proposer makes a different line.
+pub fn branch(root: CheckpointId, length: Size, proposer: OfficeId = 0) -> List<Checkpoint> {
+  var line = List<Checkpoint>()
+  for _ in 0..length {
+    line.push(Checkpoint(line.last()?.id else root, proposer, []))
+  }
+
+  line
+}
+
+pub fn tree_of(checkpoints: [Checkpoint]) -> Tree {
+  var tree = Tree()
+  for checkpoint in checkpoints { tree.add(checkpoint) }
+  tree
 }

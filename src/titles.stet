@@ -1,7 +1,8 @@
 // Who owns each parcel, and how a transfer changes that.
+import json { Json }
 
 // `number` tells apart two sales of one parcel between the same people.
-pub data Transfer { number: Int, parcel: Text, seller: Text, buyer: Text }
+pub data Transfer is Json { number: Int, parcel: Text, seller: Text, buyer: Text }
 
 pub type Outcome = applied | refused
 

@@ -1,0 +1,113 @@
+// Checkpoints, and the branching chain that they form.
+import codec
+import json { Json }
+import sha256
+import ./offices { OfficeId }
+import ./titles { Transfer }
+
+// Names a checkpoint. The height is part of the name, so a vote can be judged without its chain.
+pub data CheckpointId is Json { height: Size, digest: [u8; 32] }
+
+// The root of every chain. It has no batch, and is final from the start.
+pub const genesis = CheckpointId { height: 0, digest: [0; 32] }
+
+// A short form for people, such as "3:9f3c2a1b".
+pub fn CheckpointId.label(self) -> Text { "{@height}:{codec.hex(@digest[..4])}" }
+
+// Only `new` makes one, so its id is always the hash of the rest.
+pub type Checkpoint {
+  pub readonly id: CheckpointId,
+  pub readonly parent: CheckpointId,
+  pub readonly proposer: OfficeId,
+  pub readonly batch: List<Transfer>,
+}
+  claim @id.height == @parent.height + 1
+
+pub fn Checkpoint.new(
+  parent: CheckpointId,
+  proposer: OfficeId,
+  take batch: List<Transfer>,
+) -> Checkpoint {
+  digest = sha256.sha256(json.encode((parent, proposer, batch)))
+  Checkpoint { id: CheckpointId { height: parent.height + 1, digest }, parent, proposer, batch }
+}
+
+// The checkpoints that one office has received. They may arrive in any order, so a parent may be
+// missing. A checkpoint descends from nothing beyond such a gap until it's filled.
+pub type Tree {
+  pub readonly checkpoints: Map<CheckpointId, Checkpoint> = Map(),
+  by_height: Map<Size, List<CheckpointId>> = Map(),
+}
+  claim every id, checkpoint in @checkpoints { checkpoint.id == id }
+
+pub fn Tree.new() -> Tree { Tree {} }
+
+// Whether following parents from `id` leads to `ancestor`. A checkpoint descends from itself.
+pub spec fn descends(tree: Tree, id: CheckpointId, ancestor: CheckpointId) -> Bool {
+  decreases id.height
+  claim if result { id == ancestor or id.height > ancestor.height }
+
+  if id.height <= ancestor.height { return id == ancestor }
+  checkpoint = tree.checkpoints.get(id) else return false
+  descends(tree, checkpoint.parent, ancestor)
+}
+
+// Whether `later` has every checkpoint that `earlier` has.
+pub spec fn extends(later: Tree, earlier: Tree) -> Bool {
+  every id, checkpoint in earlier.checkpoints { later.checkpoints.get(id) == checkpoint }
+}
+
+pub fn Tree.add(edit self, take checkpoint: Checkpoint) {
+  claim extends(self, old self) and @checkpoints.has(old checkpoint.id)
+
+  id = checkpoint.id
+  if @checkpoints.has(id) { return }
+  @checkpoints[id] = checkpoint
+  @by_height.get_or_insert(id.height, []).push(id)
+}
+
+pub fn Tree.descends_from(self, id: CheckpointId, ancestor: CheckpointId) -> Bool {
+  claim result == descends(self, id, ancestor)
+
+  var at = id
+  while at.height > ancestor.height {
+    invariant descends(self, at, ancestor) == descends(self, id, ancestor)
+
+    checkpoint = @checkpoints.get(at) else return false
+    at = checkpoint.parent
+  }
+
+  at == ancestor
+}
+
+// Returns a descendant of `ancestor` at this height. If there are several, it's the one with the
+// lowest digest, so that offices which have the same checkpoints choose alike.
+pub fn Tree.descendant_at(self, ancestor: CheckpointId, height: Size) -> CheckpointId? {
+  candidates = try @by_height.get(height)
+  candidates.filter(id => @descends_from(id, ancestor)).min_by(id => id.digest)
+}
+
+pub proof fn descent_is_transitive(
+  tree: Tree,
+  low: CheckpointId,
+  middle: CheckpointId,
+  high: CheckpointId,
+) {
+  require descends(tree, high, middle) and descends(tree, middle, low)
+  decreases high.height
+  claim descends(tree, high, low)
+
+  if high != middle and tree.checkpoints.get(high) is some(checkpoint) {
+    descent_is_transitive(tree, low, middle, checkpoint.parent)
+  }
+}
+
+pub proof fn descent_lasts(earlier: Tree, later: Tree, id: CheckpointId, ancestor: CheckpointId) {
+  require extends(later, earlier) and descends(earlier, id, ancestor)
+  decreases id.height
+  claim descends(later, id, ancestor)
+
+  if id != ancestor and earlier.checkpoints.get(id) is some(checkpoint) {
+    descent_lasts(earlier, later, checkpoint.parent, ancestor)
+  }
+}

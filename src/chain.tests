@@ -1,0 +1,34 @@
+import ./helpers { branch, tree_of }
+
+test "a checkpoint descends from its own branch only" {
+  left = branch(genesis, 3, proposer: 0)
+  right = branch(left[0].id, 2, proposer: 1)
+  tree = tree_of(left + right)
+  expect tree.descends_from(left[2].id, genesis)
+  expect tree.descends_from(right[1].id, left[0].id)
+  expect tree.descends_from(left[1].id, left[1].id)
+  expect not tree.descends_from(right[1].id, left[1].id)
+  expect not tree.descends_from(left[0].id, left[1].id)
+}
+
+test "a checkpoint that arrives before its parent joins the chain when the gap is filled" {
+  line = branch(genesis, 3)
+  var tree = tree_of([line[2], line[0]])
+  expect tree.descendant_at(genesis, 3) is none
+  tree.add(line[1])
+  expect tree.descendant_at(genesis, 3) == line[2].id
+}
+
+test "the choice between two branches doesn't depend on which came first" {
+  left = branch(genesis, 2, proposer: 0)
+  right = branch(genesis, 2, proposer: 1)
+  chosen = tree_of(left + right).descendant_at(genesis, 2)
+  expect chosen is not none and chosen == tree_of(right + left).descendant_at(genesis, 2)
+  expect tree_of(left + right).descendant_at(left[0].id, 2) == left[1].id
+  expect tree_of(left + right).descendant_at(right[0].id, 2) == right[1].id
+}
+
+test "different batches have different ids" (first: List<Transfer>, second: List<Transfer>) {
+  expect (Checkpoint(genesis, 0, first).id == Checkpoint(genesis, 0, second).id)
+    == (first == second)
+}
