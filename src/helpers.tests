@@ -1,6 +1,7 @@
 // Helpers that several test files share.
 import ./chain { Checkpoint, CheckpointId, Tree }
 import ./offices { Office, OfficeId, Roster, Weight }
+import ./votes { Link, SigningKey }
 
 // The offices are named o0, o1 and so on.
 pub fn roster_of(weights: [Weight]) -> Roster {
@@ -23,4 +24,17 @@ pub fn tree_of(checkpoints: [Checkpoint]) -> Tree {
   var tree = Tree()
   for checkpoint in checkpoints { tree.add(checkpoint) }
   tree
+}
+
+// A link between made-up checkpoints at these heights. Each fork has different checkpoints.
+pub fn link_at(source: Size, target: Size, fork: u8 = 0) -> Link {
+  Link {
+    source: CheckpointId { height: source, digest: [fork; 32] },
+    target: CheckpointId { height: target, digest: [fork; 32] },
+  }
+}
+
+pub fn key_of(office: OfficeId) -> SigningKey {
+  var keys = votes.issue_keys(office + 1)
+  keys.remove(office)
 }
