@@ -28,3 +28,9 @@ pub fn Roster.is_two_thirds(self, weight: Int) -> Bool {
 
   3 * i128(weight) >= 2 * i128(@total)
 }
+
+// The total weight of some of the offices.
+pub spec fn weight_of(roster: Roster, is_counted: fn(OfficeId) -> Bool) -> Int {
+  range_list(0, roster.offices.size)
+    .sum(id => if is_counted(id) { roster.offices[id].weight } else { 0 })
+}

@@ -1,0 +1,48 @@
+// The votes that one office has received, and the weight behind each link.
+import ./offices { OfficeId, Roster }
+import ./votes { Link, Vote }
+
+pub type Tally {
+  pub readonly roster: Roster,
+  pub readonly votes: Map<(OfficeId, Link), Vote> = Map(),
+  support: Map<Link, Int> = Map(),
+}
+  claim every key, vote in @votes { key == (vote.office, vote.link) }
+  claim every _, vote in @votes { vote.office < @roster.offices.size }
+  // Each office counts once toward a link, by its weight.
+  claim every link: Link {
+    (@support.get(link) else 0) == weight_for(@roster, @votes, link)
+  }
+
+pub fn Tally.new(take roster: Roster) -> Tally { Tally { roster } }
+
+// The weight of the offices that voted for a link.
+pub spec fn weight_for(roster: Roster, votes: Map<(OfficeId, Link), Vote>, link: Link) -> Int {
+  offices.weight_of(roster, office => votes.has((office, link)))
+}
+
+pub spec fn is_backed(tally: Tally, link: Link) -> Bool {
+  3 * weight_for(tally.roster, tally.votes, link) >= 2 * tally.roster.total
+}
+
+pub fn Tally.has_two_thirds(self, link: Link) -> Bool {
+  claim result == is_backed(self, link)
+
+  @roster.is_two_thirds(@support.get(link) else 0)
+}
+
+// Ignores a vote that it has already, or that's from an office which isn't on the roster.
+pub fn Tally.add(edit self, vote: Vote) {
+  spec is_member = vote.office < (old @roster).offices.size
+  claim @roster == old @roster
+  claim every office: OfficeId, link: Link {
+    @votes.has((office, link))
+      == ((old @votes).has((office, link))
+        or (is_member and (office, link) == (vote.office, vote.link)))
+  }
+
+  office = @roster.offices.get(vote.office) else return
+  if @votes.has((vote.office, vote.link)) { return }
+  @votes[(vote.office, vote.link)] = vote
+  @support.get_or_insert(vote.link, 0) += office.weight
+}
