@@ -1,7 +1,9 @@
 // Helpers that several test files share.
+import random
 import ./chain { Checkpoint, CheckpointId, Tree }
 import ./offices { Office, OfficeId, Roster, Weight }
-import ./votes { Link, SigningKey }
+import ./record { Record }
+import ./votes { Link, SigningKey, Vote }
 
 // The offices are named o0, o1 and so on.
 pub fn roster_of(weights: [Weight]) -> Roster {
@@ -37,4 +39,43 @@ pub fn link_at(source: Size, target: Size, fork: u8 = 0) -> Link {
 pub fn key_of(office: OfficeId) -> SigningKey {
   var keys = votes.issue_keys(office + 1)
   keys.remove(office)
+}
+
+// The votes of these offices for one link.
+pub fn votes_for(voters: [OfficeId], source: CheckpointId, target: CheckpointId) -> List<Vote> {
+  voters.map(office => key_of(office).sign(Link { source, target }))
+}
+
+pub fn record_of(weights: [Weight], checkpoints: [Checkpoint], cast: [Vote]) -> Record {
+  var record = Record(roster_of(weights))
+  for checkpoint in checkpoints { _ = record.add_checkpoint(checkpoint) }
+  for vote in cast { _ = record.add_vote(vote) }
+  record
+}
+
+// A small branching chain, and votes that follow no rule.
+pub data FreeForAll { weights: List<Weight>, checkpoints: List<Checkpoint>, cast: List<Vote> }
+
+pub fn free_for_all(edit rng: random.Rng) -> FreeForAll {
+  weights = List<Weight>.filled_by(rng.between(1, 5), _ => rng.between(1, 4))
+  var ids: List<CheckpointId> = [chain.genesis]
+  var checkpoints = List<Checkpoint>(), cast = List<Vote>()
+  for proposer in 0..8 {
+    parent = ids[ids.size - 1 - rng.below(min(ids.size, 3))]
+    checkpoint = Checkpoint(parent, proposer, [])
+
+    // Most links come from the parent, or hardly anything would be final.
+    for _ in 0..rng.between(1, 2) {
+      source = if rng.chance(0.7) { parent } else { ids[rng.below(ids.size)] }
+      if source.height >= checkpoint.id.height { continue }
+      for office in 0..weights.size {
+        if rng.chance(0.7) { cast += votes_for([office], source, checkpoint.id) }
+      }
+    }
+
+    ids.push(checkpoint.id)
+    checkpoints.push(checkpoint)
+  }
+
+  FreeForAll { weights, checkpoints, cast }
 }

@@ -35,6 +35,11 @@ pub fn Tally.has_two_thirds(self, link: Link) -> Bool {
 pub fn Tally.add(edit self, vote: Vote) {
   spec is_member = vote.office < (old @roster).offices.size
   claim @roster == old @roster
+  claim if is_backed(old self, vote.link) { is_backed(self, vote.link) }
+  claim every link: Link {
+    link == vote.link or is_backed(self, link) == is_backed(old self, link)
+  }
+
   claim every office: OfficeId, link: Link {
     @votes.has((office, link))
       == ((old @votes).has((office, link))

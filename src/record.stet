@@ -1,0 +1,128 @@
+// One office's record: the checkpoints and votes that it has received, and which checkpoints those
+// justify and make final. The answer doesn't depend on the order in which they came.
+import ./chain { Checkpoint, CheckpointId, Tree, descends, genesis }
+import ./offices { Roster }
+import ./tally { Tally, is_backed }
+import ./votes { Link, Vote }
+
+// Each justified or final checkpoint is kept with the link that made it so. The genesis needs none.
+pub data Standing {
+  justified: Map<CheckpointId, Link> = Map(),
+  finalized: Map<CheckpointId, Link> = Map(),
+  waiting: List<Link> = [],  // These have two-thirds, but lack a justified source or a checkpoint.
+}
+
+pub type Record {
+  pub readonly tree: Tree,
+  pub readonly tally: Tally,
+  pub readonly standing: Standing = Standing {},
+}
+  // Nothing is justified or final without the votes for it, and nothing that has them is left out.
+  claim is_earned(@standing, @tree, @tally)
+  claim every link: Link {
+    if justifies(@standing, @tree, @tally, link) { is_counted(@standing, link) }
+  }
+  claim is_tracked(@standing, @tally)
+
+pub spec fn is_justified(standing: Standing, id: CheckpointId) -> Bool {
+  id == genesis or standing.justified.has(id)
+}
+
+pub spec fn is_final(standing: Standing, id: CheckpointId) -> Bool {
+  id == genesis or standing.finalized.has(id)
+}
+
+// Two-thirds voted for the link, and it leads from a justified checkpoint to a descendant of it.
+pub spec fn justifies(standing: Standing, tree: Tree, tally: Tally, link: Link) -> Bool {
+  is_backed(tally, link)
+    and is_justified(standing, link.source)
+    and descends(tree, link.target, link.source)
+}
+
+pub spec fn is_direct(link: Link) -> Bool { link.target.height == link.source.height + 1 }
+
+pub spec fn is_earned(standing: Standing, tree: Tree, tally: Tally) -> Bool {
+  (every id, link in standing.justified {
+    link.target == id and justifies(standing, tree, tally, link)
+  })
+    and (every id, link in standing.finalized {
+      link.source == id and is_direct(link) and justifies(standing, tree, tally, link)
+    })
+}
+
+// The link's target is justified, and its source is final if the target is its direct child.
+pub spec fn is_counted(standing: Standing, link: Link) -> Bool {
+  is_justified(standing, link.target) and (not is_direct(link) or is_final(standing, link.source))
+}
+
+// The links that are waiting have two-thirds, and every other link that does has been counted.
+spec fn is_tracked(standing: Standing, tally: Tally) -> Bool {
+  (every link in standing.waiting { is_backed(tally, link) })
+    and (every link: Link {
+      if is_backed(tally, link) { standing.waiting.has(link) or is_counted(standing, link) }
+    })
+}
+
+// Whatever was final still is.
+pub spec fn keeps_final(later: Standing, earlier: Standing) -> Bool {
+  every id, _ in earlier.finalized { later.finalized.has(id) }
+}
+
+pub fn Record.new(take roster: Roster) -> Record {
+  require roster.total > 0
+
+  Record { tree: Tree(), tally: Tally(roster) }
+}
+
+// Returns the links that now justify their targets, and didn't before.
+pub fn Record.add_checkpoint(edit self, take checkpoint: Checkpoint) -> List<Link> {
+  claim chain.extends(@tree, old @tree) and keeps_final(@standing, old @standing)
+  claim every link in result { is_counted(@standing, link) }
+
+  @tree.add(checkpoint)
+  prove every id: CheckpointId, ancestor: CheckpointId {
+    if descends(old @tree, id, ancestor) { descends(@tree, id, ancestor) }
+  } by {
+    chain.descent_lasts(old @tree, @tree, id, ancestor)
+  }
+
+  @standing.settle(@tree, @tally)
+}
+
+// Returns the links that now justify their targets, and didn't before.
+pub fn Record.add_vote(edit self, vote: Vote) -> List<Link> {
+  claim identical(@tree, old @tree) and keeps_final(@standing, old @standing)
+  claim every link in result { is_counted(@standing, link) }
+
+  had_two_thirds = @tally.has_two_thirds(vote.link)
+  @tally.add(vote)
+  if had_two_thirds or not @tally.has_two_thirds(vote.link) { return [] }
+  @standing.waiting.push(vote.link)
+  @standing.settle(@tree, @tally)
+}
+
+// Counts the waiting links that are ready, which may make others ready in turn, and returns them.
+fn Standing.settle(edit self, tree: Tree, tally: Tally) -> List<Link> {
+  proved require is_earned(self, tree, tally) and is_tracked(self, tally)
+  claim is_earned(self, tree, tally) and is_tracked(self, tally) and keeps_final(self, old self)
+  claim every link in @waiting { not justifies(self, tree, tally, link) }
+  claim every link in result { is_counted(self, link) }
+
+  var counted = List<Link>()
+  loop {
+    invariant is_earned(self, tree, tally) and is_tracked(self, tally)
+    invariant keeps_final(self, old self)
+    invariant every link in counted { is_counted(self, link) }
+
+    ready = @waiting.find_where(link => @is_ready(tree, link)) else return counted
+    link = @waiting.remove(ready)
+    @justified[link.target] = link
+    if link.target.height == link.source.height + 1 { @finalized[link.source] = link }
+    counted.push(link)
+  }
+}
+
+fn Standing.is_ready(self, tree: Tree, link: Link) -> Bool {
+  (link.source == genesis or @justified.has(link.source))
+    and tree.descends_from(link.target, link.source)
+}
