@@ -51,3 +51,35 @@ pub fn Tally.add(edit self, vote: Vote) {
   @votes[(vote.office, vote.link)] = vote
   @support.get_or_insert(vote.link, 0) += office.weight
 }
+
+pub fn Tally.add_all(edit self, other: Tally) {
+  require other.roster == @roster
+  claim @roster == old @roster
+  claim every office: OfficeId, link: Link {
+    @votes.has((office, link))
+      == ((old @votes).has((office, link)) or other.votes.has((office, link)))
+  }
+
+  for _, vote in other.votes {
+    invariant @roster == old @roster
+    invariant every office: OfficeId, link: Link {
+      @votes.has((office, link))
+        == ((old @votes).has((office, link))
+          or (other.votes.has((office, link)) and not _rest.has((office, link))))
+    }
+
+    @add(vote)
+  }
+}
+
+pub fn Tally.votes_by(self, office: OfficeId) -> List<Vote> {
+  claim every vote in result { vote.office == office and @votes.has((office, vote.link)) }
+  claim every key, vote in @votes { key.0 != office or result.has(vote) }
+
+  var cast = List<Vote>()
+  for _, vote in @votes {
+    if vote.office == office { cast.push(vote) }
+  }
+
+  cast
+}

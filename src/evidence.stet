@@ -1,0 +1,105 @@
+// Combines the offices' records, and finds in them the votes that break a rule.
+import ./offices { OfficeId, Roster }
+import ./record { Record }
+import ./tally { Tally }
+import ./votes { Link, Offense, Vote, clash, is_double, spans }
+
+pub type Accusation {
+  pub readonly offense: Offense,
+  pub readonly first: Vote,
+  pub readonly second: Vote,
+}
+  // An accusation shows two votes by one office, which are the offense that it names.
+  claim @first.office == @second.office
+  claim match @offense {
+    :double_vote => is_double(@first.link, @second.link)
+    :spanning_vote => spans(@first.link, @second.link) or spans(@second.link, @first.link)
+  }
+
+pub spec fn has_voted(tally: Tally, office: OfficeId, link: Link) -> Bool {
+  tally.votes.has((office, link))
+}
+
+pub spec fn is_offender(tally: Tally, office: OfficeId) -> Bool {
+  any a: Link, b: Link {
+    has_voted(tally, office, a) and has_voted(tally, office, b) and clash(a, b)
+  }
+}
+
+// Returns every vote that's in any of the records, and no others.
+pub fn combine(roster: Roster, records: [Record]) -> Tally {
+  require every record in records { record.tally.roster == roster }
+  claim result.roster == roster
+  claim every office: OfficeId, link: Link {
+    has_voted(result, office, link)
+      == any record in records { has_voted(record.tally, office, link) }
+  }
+
+  var combined = Tally(roster)
+  for done, record in records {
+    invariant combined.roster == roster
+    invariant every office: OfficeId, link: Link {
+      has_voted(combined, office, link)
+        == any i in 0..done { has_voted(records[i].tally, office, link) }
+    }
+
+    combined.add_all(record.tally)
+  }
+
+  combined
+}
+
+// Returns one accusation for each office that has broken a rule, in the roster's order.
+pub fn accuse(tally: Tally) -> Map<OfficeId, Accusation> {
+  claim every office: OfficeId { result.has(office) == is_offender(tally, office) }
+  claim every office, accusation in result { shows_votes(accusation, tally, office) }
+
+  var accusations = Map<OfficeId, Accusation>()
+  for office in 0..tally.roster.offices.size {
+    if accuse_office(tally, office) is some(accusation) { accusations[office] = accusation }
+  }
+
+  accusations
+}
+
+// Both of the accusation's votes are by this office, and are in the tally.
+pub spec fn shows_votes(accusation: Accusation, tally: Tally, office: OfficeId) -> Bool {
+  accusation.first.office == office
+    and has_voted(tally, office, accusation.first.link)
+    and has_voted(tally, office, accusation.second.link)
+}
+
+fn accuse_office(tally: Tally, office: OfficeId) -> Accusation? {
+  claim if result is some(accusation) { shows_votes(accusation, tally, office) }
+  claim (result is not none) == is_offender(tally, office)
+
+  find_offense(tally.votes_by(office))
+}
+
+// Searches one office's votes.
+fn find_offense(cast: [Vote]) -> Accusation? {
+  proved require every a in cast {
+    every b in cast { a.office == b.office }
+  }
+
+  claim if result is some(accusation) {
+    cast.has(accusation.first) and cast.has(accusation.second)
+  } else {
+    every a in cast {
+      every b in cast { not clash(a.link, b.link) }
+    }
+  }
+
+  for at, second in cast {
+    invariant every i in 0..at {
+      every j in 0..at { not clash(cast[i].link, cast[j].link) }
+    }
+
+    for first in cast[..at] {
+      offense = votes.offense(first.link, second.link) else continue
+      return Accusation { offense, first, second }
+    }
+  }
+
+  none
+}
