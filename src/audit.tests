@@ -1,0 +1,91 @@
+import random
+import ./chain { Checkpoint, genesis }
+import ./helpers { branch, free_for_all, record_of, roster_of, votes_for }
+import ./votes { Vote }
+
+// A record of three equal offices, in which these voters have made `id` final by way of `child`.
+fn finalizing(
+  voters: [OfficeId],
+  line: [Checkpoint],
+  id: CheckpointId,
+  child: CheckpointId,
+) -> Record {
+  record_of([1, 1, 1], line, votes_for(voters, genesis, id) + votes_for(voters, id, child))
+}
+
+test "a conflict at one height names the third that voted on both sides" {
+  (left, right) = (branch(genesis, 2, proposer: 0), branch(genesis, 2, proposer: 2))
+  audit = examine(roster_of([1, 1, 1]), [
+    finalizing([0, 1], left, left[0].id, left[1].id),
+    finalizing([1, 2], right, right[0].id, right[1].id),
+  ])
+
+  expect audit.conflict == Conflict {
+    low: Finality { id: left[0].id, record: 0 },
+    high: Finality { id: right[0].id, record: 1 },
+  }
+
+  expect audit.accusations.keys() == [1] and audit.accused_weight == 1
+  expect audit.accusations[1].offense == :double_vote
+}
+
+test "a conflict with no double vote shows a span" {
+  (left, right) = (branch(genesis, 2, proposer: 0), branch(genesis, 4, proposer: 2))
+  audit = examine(roster_of([1, 1, 1]), [
+    finalizing([1, 2], right, right[2].id, right[3].id),
+    finalizing([0, 1], left, left[0].id, left[1].id),
+  ])
+
+  expect audit.conflict?.low == Finality { id: left[0].id, record: 1 }
+  expect audit.accusations.keys() == [1]
+  expect audit.accusations[1].offense == :spanning_vote
+}
+
+test "an office that has only fallen behind is no conflict" {
+  line = branch(genesis, 4)
+  audit = examine(roster_of([1, 1, 1]), [
+    finalizing([0, 1], line[..2], line[0].id, line[1].id),
+    record_of(
+      [1, 1, 1],
+      line,
+      votes_for([0, 1], genesis, line[0].id)
+        + votes_for([0, 1], line[0].id, line[2].id)
+        + votes_for([0, 1], line[2].id, line[3].id),
+    ),
+  ])
+
+  expect audit.conflict is none and audit.accusations.is_empty()
+}
+
+test "no records show nothing" {
+  expect examine(roster_of([1]), [])
+    == Audit { conflict: none, accusations: Map(), accused_weight: 0 }
+}
+
+fn model_breaks_a_rule(a: Vote, b: Vote) -> Bool {
+  (x, y) = (a.link, b.link)
+  a.office == b.office
+    and ((x != y and x.target.height == y.target.height)
+      or x.source.height < y.source.height < y.target.height < x.target.height)
+}
+
+test "the audit finds every conflict and every offender that trying all pairs does" (seed: Int) {
+  var rng = random.new(seed)
+  world = free_for_all(edit rng)
+  parts = List.filled_by(2, _ => world.cast.filter(_ => rng.chance(0.9)))
+  records = parts.map(cast => record_of(world.weights, world.checkpoints, cast))
+  audit = examine(roster_of(world.weights), records)
+
+  tree = records[0].tree
+  finals = records.flat_map(record => record.standing.finalized.keys())
+  has_conflict =
+    finals.any(a => finals.any(b => not tree.descends_from(a, b) and not tree.descends_from(b, a)))
+  expect (audit.conflict is not none) == has_conflict
+  if has_conflict { expect 3 * audit.accused_weight >= world.weights.sum() }
+
+  cast = parts[0] + parts[1]
+  for office in 0..world.weights.size {
+    is_guilty = cast.any(a => a.office == office and cast.any(b => model_breaks_a_rule(a, b)))
+    expect audit.accusations.has(office) == is_guilty
+  }
+}
