@@ -83,8 +83,37 @@ pub fn Tree.descends_from(self, id: CheckpointId, ancestor: CheckpointId) -> Boo
 // Returns a descendant of `ancestor` at this height. If there are several, it's the one with the
 // lowest digest, so that offices which have the same checkpoints choose alike.
 pub fn Tree.descendant_at(self, ancestor: CheckpointId, height: Size) -> CheckpointId? {
+  claim if result is some(id) { descends(self, id, ancestor) }
+
   candidates = try @by_height.get(height)
   candidates.filter(id => @descends_from(id, ancestor)).min_by(id => id.digest)
+}
+
+// The batches on the way up to `id` from the height `floor`, joined in order.
+pub spec fn batches(tree: Tree, floor: Size, id: CheckpointId) -> [Transfer] {
+  decreases id.height
+
+  if id.height <= floor { return [] }
+  checkpoint = tree.checkpoints.get(id) else return []
+  batches(tree, floor, checkpoint.parent) + checkpoint.batch
+}
+
+// Returns the transfers that come after `ancestor`, up to and including those of `id`, in order.
+pub fn Tree.transfers_between(self, ancestor: CheckpointId, id: CheckpointId) -> List<Transfer> {
+  proved require descends(self, id, ancestor)
+  claim result == batches(self, ancestor.height, id)
+
+  var newest_first = List<Transfer>(), at = id
+  while at.height > ancestor.height {
+    invariant batches(self, ancestor.height, at) + newest_first.reversed()
+      == batches(self, ancestor.height, id)
+
+    checkpoint = @checkpoints[at]
+    newest_first += checkpoint.batch.reversed()
+    at = checkpoint.parent
+  }
+
+  newest_first.reversed()
 }
 
 pub proof fn descent_is_transitive(

@@ -1,4 +1,4 @@
-import ./helpers { branch, tree_of }
+import ./helpers { branch, sale, tree_of }
 
 test "a checkpoint descends from its own branch only" {
   left = branch(genesis, 3, proposer: 0)
@@ -31,4 +31,14 @@ test "the choice between two branches doesn't depend on which came first" {
 test "different batches have different ids" (first: List<Transfer>, second: List<Transfer>) {
   expect (Checkpoint(genesis, 0, first).id == Checkpoint(genesis, 0, second).id)
     == (first == second)
+}
+
+test "a branch's transfers are listed oldest first, without those of other branches" {
+  sales = List.filled_by(4, number => sale(number, "ada", "bo"))
+  first = Checkpoint(genesis, 0, [sales[0], sales[1]])
+  second = Checkpoint(first.id, 0, [sales[2]])
+  tree = tree_of([first, Checkpoint(first.id, 1, [sales[3]]), second])
+  expect tree.transfers_between(genesis, second.id) == sales[..3]
+  expect tree.transfers_between(first.id, second.id) == [sales[2]]
+  expect tree.transfers_between(second.id, second.id).is_empty()
 }

@@ -3,6 +3,7 @@ import random
 import ./chain { Checkpoint, CheckpointId, Tree }
 import ./offices { Office, OfficeId, Roster, Weight }
 import ./record { Record }
+import ./titles { Transfer }
 import ./votes { Link, SigningKey, Vote }
 
 // The offices are named o0, o1 and so on.
@@ -78,4 +79,9 @@ pub fn free_for_all(edit rng: random.Rng) -> FreeForAll {
   }
 
   FreeForAll { weights, checkpoints, cast }
+}
+
+// A sale of the parcel "mill".
+pub fn sale(number: Int, seller: Str, buyer: Str) -> Transfer {
+  Transfer { number, parcel: "mill", seller, buyer }
 }

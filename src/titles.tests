@@ -1,6 +1,4 @@
-fn sale(number: Int, seller: Str, buyer: Str) -> Transfer {
-  Transfer { number, parcel: "mill", seller, buyer }
-}
+import ./helpers { sale }
 
 // Ada owns the mill at first.
 fn after(transfers: [Transfer]) -> Titles { replay(Map.of_pairs([("mill", "ada")]), transfers) }
