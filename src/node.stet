@@ -1,0 +1,125 @@
+// The rules that an honest office follows. A node knows nothing of the network: it's given
+// messages, and returns the ones that it wants sent. It has to be given its own messages too.
+//
+// Time is in rounds, and round N makes the checkpoint at height N.
+import ./chain { Checkpoint, CheckpointId, batches, descends, genesis }
+import ./offices { OfficeId, Roster }
+import ./pool { Pool }
+import ./record { Record, is_counted, is_final }
+import ./titles { Titles, Transfer }
+import ./voter { Voter }
+import ./votes { Link, SigningKey, Vote }
+
+pub type Message = transfer(Transfer) | checkpoint(Checkpoint) | vote(Vote)
+
+pub type Node {
+  pub readonly office: OfficeId,
+  pub readonly record: Record,
+  pub readonly head: CheckpointId = genesis,    // The latest final checkpoint of its history.
+  pub readonly anchor: CheckpointId = genesis,  // The justified checkpoint that it builds on.
+  voter: Voter,
+  pool: Pool = Pool(),
+}
+  claim is_final(@record.standing, @head)
+  claim descends(@record.tree, @head, genesis) and descends(@record.tree, @anchor, @head)
+  // An office never takes back a final batch: its history only grows at the end.
+  claim every method {
+    descends(@record.tree, @head, old @head) and chain.extends(@record.tree, old @record.tree)
+  }
+
+pub fn Node.new(take roster: Roster, take key: SigningKey) -> Node {
+  require roster.total > 0
+
+  Node { office: key.office, record: Record(roster), voter: Voter(key) }
+}
+
+// Messages may come in any order, and more than once.
+pub fn Node.receive(edit self, message: Message) {
+  links = match message {
+    :transfer(transfer) => return @pool.add(transfer)
+    :checkpoint(checkpoint) => @record.add_checkpoint(checkpoint)
+    :vote(vote) => @record.add_vote(vote)
+  }
+
+  spec updated = @record
+  proof chain.descent_lasts(old @record.tree, @record.tree, @head, genesis)
+  proof chain.descent_lasts(old @record.tree, @record.tree, @anchor, @head)
+  for link in links {
+    invariant identical(@record, updated) and descends(updated.tree, @head, old @head)
+
+    spec before = @head
+    @follow(link)
+    proof chain.descent_is_transitive(updated.tree, old @head, before, @head)
+  }
+}
+
+// Moves up to a link that has just justified its target, unless it's outside this office's history.
+fn Node.follow(edit self, link: Link) {
+  proved require is_counted(@record.standing, link)
+  claim identical(@record, old @record)
+
+  tree = @record.tree
+  if link.target.height == link.source.height + 1 and tree.descends_from(link.source, @head) {
+    proof chain.descent_is_transitive(tree, genesis, @head, link.source)
+    @pool.settle(tree.transfers_between(@head, link.source))
+    @head = link.source
+    if not tree.descends_from(@anchor, @head) { @anchor = @head }
+  }
+
+  if link.target.height > @anchor.height and tree.descends_from(link.target, @head) {
+    @anchor = link.target
+  }
+}
+
+// Returns the checkpoints that bring its branch up to this round's height, or none if another
+// office has done that already. It takes more than one if the branch has missed some rounds.
+pub fn Node.propose(self, round: Size) -> List<Checkpoint> {
+  var tip = @tip(round), proposed = List<Checkpoint>()
+  if tip.height >= round { return [] }
+
+  var batch = @pool.next_batch(@record.tree.transfers_between(@head, tip))
+  while tip.height < round {
+    checkpoint = Checkpoint(tip, @office, replace(edit batch, []))
+    tip = checkpoint.id
+    proposed.push(checkpoint)
+  }
+
+  proposed
+}
+
+// Votes for the link from its anchor to this round's checkpoint, if it has one and may sign that.
+pub fn Node.vote(edit self, round: Size) -> Vote? {
+  target = try @record.tree.descendant_at(@anchor, round)
+  if target.height <= @anchor.height { return none }
+  @voter.vote(Link { source: @anchor, target })
+}
+
+// The end of the longest branch from the anchor, leaving out checkpoints from future rounds.
+fn Node.tip(self, round: Size) -> CheckpointId {
+  claim descends(@record.tree, result, @head)
+
+  for height in reverse @anchor.height..=round {
+    id = @record.tree.descendant_at(@anchor, height) else continue
+    proof chain.descent_is_transitive(@record.tree, @head, @anchor, id)
+    return id
+  }
+
+  @anchor
+}
+
+// Returns the titles after the batches of its final history, given the owners at the genesis.
+pub fn Node.titles(self, opening: Map<Text, Text>) -> Titles {
+  claim last titles.replay(owners, sales) returned replayed
+    and owners == opening
+    and sales == batches(@record.tree, 0, @head)
+    and result == replayed
+
+  // Whoever holds a parcel had it from the start, or bought it in a final checkpoint's history.
+  claim every parcel, owner in result.owners {
+    opening.get(parcel) == owner or any sale in batches(@record.tree, 0, @head) {
+      sale.parcel == parcel and sale.buyer == owner
+    }
+  }
+
+  titles.replay(opening, @record.tree.transfers_between(genesis, @head))
+}

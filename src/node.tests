@@ -1,0 +1,83 @@
+import random
+import ./helpers { branch, free_for_all, key_of, roster_of, sale, votes_for }
+
+// The first of three equal offices.
+fn first_office() -> Node { Node(roster_of([1, 1, 1]), key_of(0)) }
+
+fn Node.hear(edit self, checkpoints: [Checkpoint]) {
+  for checkpoint in checkpoints { @receive(:checkpoint(checkpoint)) }
+}
+
+// The other two offices vote for a link.
+fn Node.hear_votes(edit self, source: CheckpointId, target: CheckpointId) {
+  for vote in votes_for([1, 2], source, target) { @receive(:vote(vote)) }
+}
+
+fn Node.mill_owner(self) -> Text { @titles(Map.of_pairs([("mill", "ada")])).owners["mill"] }
+
+test "a sale changes the title when its batch is final, and not when it's only justified" {
+  var node = first_office()
+  node.receive(:transfer(sale(1, "ada", "bo")))
+  first = node.propose(1)[0]
+  node.hear([first])
+  node.hear_votes(genesis, first.id)
+  expect node.anchor == first.id and node.mill_owner() == "ada"
+
+  second = node.propose(2)[0]
+  expect second.batch.is_empty()
+  node.hear([second])
+  node.hear_votes(first.id, second.id)
+  expect node.head == first.id and node.mill_owner() == "bo"
+}
+
+test "an office proposes only what's missing, and votes once in a round" {
+  var node = first_office()
+  expect node.vote(3) is none
+  proposed = node.propose(3)
+  expect proposed.map(checkpoint => checkpoint.id.height) == [1, 2, 3]
+  node.hear(proposed)
+  expect node.propose(3).is_empty()
+  expect node.vote(3)?.link == Link { source: genesis, target: proposed[2].id }
+  node.hear(branch(genesis, 3, proposer: 1))
+  expect node.vote(3) is none
+}
+
+test "an office leaves a longer branch for a justified one, and takes its transfers along" {
+  var node = first_office()
+  node.receive(:transfer(sale(1, "ada", "bo")))
+  node.hear(node.propose(3))
+  other = branch(genesis, 1, proposer: 1)
+  node.hear(other)
+  node.hear_votes(genesis, other[0].id)
+  proposed = node.propose(4)
+  expect proposed[0].parent == other[0].id
+  expect proposed.map(checkpoint => checkpoint.batch.size) == [1, 0, 0]
+}
+
+test "an office keeps its history when a conflicting one becomes final" {
+  (ours, theirs) = (branch(genesis, 2, proposer: 1), branch(genesis, 4, proposer: 2))
+  var node = first_office()
+  node.hear(ours + theirs)
+  node.hear_votes(genesis, ours[0].id)
+  node.hear_votes(ours[0].id, ours[1].id)
+  node.hear_votes(genesis, theirs[2].id)
+  node.hear_votes(theirs[2].id, theirs[3].id)
+  expect node.record.standing.finalized.has(theirs[2].id)
+  expect node.head == ours[0].id and node.anchor == ours[1].id
+}
+
+test "whatever an office hears, and whenever it's asked, its votes are lawful" (seed: Int) {
+  var rng = random.new(seed)
+  world = free_for_all(edit rng)
+  var messages = world.checkpoints.map(each => Message.checkpoint(each))
+    + world.cast.map(each => Message.vote(each))
+  rng.shuffle(edit messages)
+
+  var node = Node(roster_of(world.weights), key_of(world.weights.size)), cast = List<Link>()
+  for message in messages {
+    node.receive(message)
+    if node.vote(rng.below(8)) is some(vote) { cast.push(vote.link) }
+  }
+
+  expect cast.all(a => cast.all(b => votes.offense(a, b) is none))
+}
