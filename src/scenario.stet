@@ -1,0 +1,147 @@
+// Reads a scenario: the offices and parcels, and then what happens to them. README.md has the
+// format.
+import ./network { Percent, Side }
+import ./offices { Office, OfficeId, Roster }
+import ./titles { Transfer }
+
+pub type Step =
+  | lodge(office: OfficeId, transfer: Transfer)
+  | partition(List<Side>)  // An honest office is on one side, and a colluder on any number.
+  | loss(Percent)
+  | rounds(Int)
+
+pub type Scenario {
+  pub readonly roster: Roster = Roster(),
+  pub readonly colluders: Set<OfficeId> = Set(),
+  pub readonly owners: Map<Text, Text> = Map(),
+  pub readonly steps: List<Step> = [],
+}
+
+pub type ScenarioError = at_line(number: Int, message: Text) | no_honest_office
+
+pub ScenarioError is Shown {
+  fn text(self) -> Text {
+    match self {
+      :at_line(number, message) => "line {number}: {message}"
+      :no_honest_office => "the scenario needs at least one honest office"
+    }
+  }
+}
+
+data Mistake { message: Text }
+
+fn mistake(take message: Text) -> Mistake { Mistake { message } }
+
+pub fn parse(text: Str) -> Scenario {
+  var scenario = Scenario {}
+  for index, line in text.lines() {
+    scenario.add_line(line, index + 1) catch e { fail ScenarioError.at_line(index + 1, e.message) }
+  }
+
+  if scenario.honest_offices().is_empty() { fail ScenarioError.no_honest_office }
+  scenario
+}
+
+pub fn Scenario.everyone(self) -> Side { List.filled_by(@roster.offices.size, office => office) }
+
+pub fn Scenario.honest_offices(self) -> Side { @without_colluders(@everyone()) }
+
+pub fn Scenario.without_colluders(self, side: Side) -> Side {
+  side.filter(office => not @colluders.has(office))
+}
+
+fn Scenario.add_line(edit self, line: Str, number: Int) {
+  var words = line.words().list()
+  if words.find_where(word => word.starts_with("#")) is some(comment) { words.truncate(comment) }
+
+  // Names are printed in the report, where such a character could fake or hide a line.
+  if words.any(word => word.chars.any(char => char.is_unsafe_to_print())) {
+    fail mistake("a name can't have a control character")
+  }
+
+  match words {
+    [] => {}
+    ["office" | "colluder" | "parcel", ..] if not @steps.is_empty() =>
+      fail mistake("offices and parcels have to come first")
+    ["office", name, weight] => @add_office(name, weight)
+    ["colluder", name, weight] => {
+      @add_office(name, weight)
+      @colluders.add(@roster.offices.size - 1)
+    }
+    ["parcel", parcel, owner] => {
+      if @owners.has(parcel) { fail mistake("there's already a parcel named {parcel}") }
+      @owners[parcel] = owner
+    }
+    else => @steps.push(@read_step(words, number))
+  }
+}
+
+fn Scenario.add_office(edit self, name: Str, digits: Str) {
+  if name == "|" { fail mistake("an office can't be named |") }
+  if @roster.find(name) is not none { fail mistake("there's already an office named {name}") }
+  weight = read_number(digits, "a weight", 1, Int.max_value())
+  @roster.add(Office { name, weight }) catch _ {
+    fail mistake("the weights add up to more than {Int.max_value()}")
+  }
+}
+
+// A transfer is numbered by its line.
+fn Scenario.read_step(self, words: [Str], number: Int) -> Step {
+  match words {
+    ["transfer", parcel, "from", seller, "to", buyer, "at", name] => {
+      office = @find_office(name)
+      if @colluders.has(office) { fail mistake("{name} is a colluder, and takes no transfers") }
+      if not @owners.has(parcel) { fail mistake("there's no parcel named {parcel}") }
+      :lodge(office, Transfer { number, parcel, seller, buyer })
+    }
+    ["partition", _, ..] => :partition(@read_sides(words[1..]))
+    ["heal"] => :partition([@everyone()])
+    ["loss", percent] => :loss(read_number(percent, "a loss", 0, 100))
+    ["rounds", count] => :rounds(read_number(count, "a count of rounds", 0, Int.max_value()))
+    else => fail mistake(usage(words[0]))
+  }
+}
+
+fn Scenario.read_sides(self, words: [Str]) -> List<Side> {
+  var sides = List<Side>()
+  for names in words.split_where(word => word == "|") {
+    if names.is_empty() { fail mistake("a side has no offices") }
+    var side = Side()
+    for name in names {
+      office = @find_office(name)
+      if side.has(office) { fail mistake("{name} is on one side twice") }
+      side.push(office)
+    }
+
+    sides.push(side)
+  }
+
+  for office in @honest_offices() {
+    if sides.count(side => side.has(office)) != 1 {
+      fail mistake("{@roster.offices[office].name} is honest, so it has to be on exactly one side")
+    }
+  }
+
+  sides
+}
+
+fn Scenario.find_office(self, name: Str) -> OfficeId {
+  @roster.find(name) else fail mistake("there's no office named {name}")
+}
+
+fn read_number(digits: Str, what: Str, low: Int, high: Int) -> Int {
+  if digits.to_int() is some(number) and low <= number <= high { return number }
+  fail mistake("{what} has to be a whole number from {low} to {high}")
+}
+
+table usage(keyword: Str) -> Str {
+  "office"    => "expected `office NAME WEIGHT`"
+  "colluder"  => "expected `colluder NAME WEIGHT`"
+  "parcel"    => "expected `parcel NAME OWNER`"
+  "transfer"  => "expected `transfer PARCEL from SELLER to BUYER at OFFICE`"
+  "partition" => "expected `partition OFFICE... | OFFICE...`"
+  "heal"      => "expected `heal` by itself"
+  "loss"      => "expected `loss PERCENT`"
+  "rounds"    => "expected `rounds COUNT`"
+  else        => "expected office, colluder, parcel, transfer, partition, heal, loss or rounds"
+}

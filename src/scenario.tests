@@ -1,0 +1,60 @@
+const setup = "office north 2\ncolluder harbor 1\noffice south 3\nparcel lot#4 ada\n"
+
+test "every kind of line is read, and comments are skipped" {
+  scenario = parse(
+    setup + """
+      # A comment.
+
+      transfer lot#4 from ada to bo at south  # Another.
+      partition north harbor | harbor south
+      partition south north
+      loss 15
+      rounds 2
+      heal
+      """
+  )
+  expect scenario.roster.total == 6 and scenario.honest_offices() == [0, 2]
+  expect scenario.owners["lot#4"] == "ada"
+  expect scenario.steps == [
+    :lodge(2, Transfer { number: 7, parcel: "lot#4", seller: "ada", buyer: "bo" }),
+    :partition([[0, 1], [1, 2]]),
+    :partition([[2, 0]]),
+    :loss(15),
+    :rounds(2),
+    :partition([[0, 1, 2]]),
+  ]
+}
+
+fn complaint(lines: Str) -> Text {
+  _ = parse(setup + lines) catch e { return e.text() }
+  "none"
+}
+
+test "a mistake in the offices or parcels is reported with its line" {
+  expect complaint("colluder north 1") == "line 5: there's already an office named north"
+  expect complaint("office | 1") == "line 5: an office can't be named |"
+  expect complaint("office east {each("0", "-1", "1.5", "9223372036854775808")}")
+    == "line 5: a weight has to be a whole number from 1 to 9223372036854775807"
+  expect complaint("office east 9223372036854775802")
+    == "line 5: the weights add up to more than 9223372036854775807"
+  expect complaint("office east") == "line 5: expected `office NAME WEIGHT`"
+  expect complaint("parcel lot#4 bo") == "line 5: there's already a parcel named lot#4"
+  expect complaint("parcel mill \u{1b}[2J") == "line 5: a name can't have a control character"
+  expect complaint("heal\nparcel mill bo") == "line 6: offices and parcels have to come first"
+  expect parse(each("", "colluder harbor 1")) fails :no_honest_office
+}
+
+test "a mistake in a step is reported with its line" {
+  expect complaint("transfer mill from a to b at north") == "line 5: there's no parcel named mill"
+  expect complaint("transfer lot#4 from a to b at east") == "line 5: there's no office named east"
+  expect complaint("transfer lot#4 from a to b at harbor")
+    == "line 5: harbor is a colluder, and takes no transfers"
+  expect complaint(each("partition north | harbor", "partition north south | south"))
+    == "line 5: south is honest, so it has to be on exactly one side"
+  expect complaint("partition north harbor harbor | south") == "line 5: harbor is on one side twice"
+  expect complaint(each("partition north | south |", "partition | north south"))
+    == "line 5: a side has no offices"
+  expect complaint("loss 101") == "line 5: a loss has to be a whole number from 0 to 100"
+  expect complaint("rounds -1").starts_with("line 5: a count of rounds has to be")
+  expect complaint("vote").starts_with("line 5: expected office, colluder")
+}
