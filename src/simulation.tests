@@ -1,0 +1,145 @@
+import random
+import ./audit { Audit }
+import ./chain { genesis }
+
+data Ending { scenario: Scenario, simulation: Simulation, audit: Audit }
+
+fn ending_of(text: Str, seed: Int = 1) -> Ending {
+  plan = scenario.parse(text)
+  simulation = play(plan, seed, _ => {})
+  found = audit.examine(plan.roster, simulation.nodes.map((_, node) => node.record))
+  Ending { scenario: plan, simulation, audit: found }
+}
+
+// Who owns the mill, according to each honest office.
+fn Ending.owners(self) -> List<Text> {
+  @simulation.nodes.map((_, node) => node.titles(@scenario.owners).owners["mill"])
+}
+
+fn Ending.final_heights(self) -> List<Int> { @simulation.nodes.map((_, node) => node.head.height) }
+
+// Ada sells the mill on each side of a partition.
+fn double_sale(north: Int, south: Int, colluder: Int) -> Text {
+  """
+    office north {north}
+    office south {south}
+    colluder harbor {colluder}
+    parcel mill ada
+    rounds 2
+    partition north harbor | south harbor
+    transfer mill from ada to bo at north
+    transfer mill from ada to cy at south
+    rounds 3
+
+    """
+}
+
+test "a sale is final after two rounds" {
+  setup = "office a 1\noffice b 1\noffice c 1\nparcel mill ada\ntransfer mill from ada to bo at c\n"
+  expect ending_of("{setup}rounds 1").owners() == ["ada", "ada", "ada"]
+  expect ending_of("{setup}rounds 2").owners() == ["bo", "bo", "bo"]
+}
+
+test "colluders with exactly a third can make a conflict, and are named" {
+  ending = ending_of(double_sale(1, 1, colluder: 1) + each("", "heal\nrounds 3"))
+  expect ending.owners() == ["bo", "cy"]
+  expect ending.audit.conflict is not none and ending.audit.accusations.keys() == [2]
+}
+
+test "colluders with just under a third can't, and are named all the same" {
+  split = ending_of(double_sale(100, 100, colluder: 99))
+  expect split.owners() == ["ada", "ada"]
+  expect split.audit.conflict is none and split.audit.accusations.keys() == [2]
+  expect ending_of(double_sale(100, 100, colluder: 99) + "heal\nrounds 2").final_heights() == [6, 6]
+}
+
+test "the side without two-thirds takes the other's history when the partition heals" {
+  expect ending_of(double_sale(1, 3, colluder: 1)).owners() == ["ada", "cy"]
+  expect ending_of(double_sale(1, 3, colluder: 1) + "heal\nrounds 1").owners() == ["cy", "cy"]
+}
+
+test "a colluder that has broken no rule isn't accused" {
+  ending = ending_of("office a 1\ncolluder b 5\nrounds 4")
+  expect ending.final_heights() == [3] and ending.audit.accusations.is_empty()
+}
+
+fn random_partition(edit rng: random.Rng, is_colluder: [Bool]) -> Text {
+  var sides = List<Text>.filled(rng.between(2, 3), "")
+  for office, colludes in is_colluder {
+    home = rng.below(sides.size)
+    for at in 0..sides.size {
+      if (if colludes { rng.chance(0.8) } else { at == home }) { sides[at].add(" o{office}") }
+    }
+  }
+
+  "partition{sides.filter(side => not side.is_empty()).join(" |")}"
+}
+
+// The first office is always honest.
+fn random_scenario(seed: Int) -> Text {
+  var rng = random.new(seed), lines: List<Text> = ["parcel mill p0"]
+  is_colluder = List.filled_by(rng.between(1, 6), office => office > 0 and rng.chance(0.35))
+  for office, colludes in is_colluder {
+    lines.push("{if colludes { "colluder" } else { "office" }} o{office} {rng.between(1, 5)}")
+  }
+
+  for _ in 0..rng.between(1, 6) {
+    lines.push(if rng.chance(0.8) { random_partition(edit rng, is_colluder) } else { "heal" })
+    lines.push("loss {[0, 0, 0, 20, 60, 100][rng.below(6)]}")
+    office = rng.below(is_colluder.size)
+    if not is_colluder[office] {
+      lines.push("transfer mill from p{rng.below(3)} to p{rng.below(3)} at o{office}")
+    }
+
+    lines.push("rounds {rng.below(5)}")
+  }
+
+  lines.join("\n")
+}
+
+fn Ending.colluding_weight(self) -> Int {
+  @scenario.colluders.keys().sum(office => @scenario.roster.offices[office].weight)
+}
+
+test "in any run, only colluders are accused, and a conflict names a third" (seed: Int) {
+  ending = ending_of(random_scenario(seed), seed)
+  expect ending.audit.accusations.all((office, _) => ending.scenario.colluders.has(office))
+  if ending.audit.conflict is not none {
+    expect 3 * ending.audit.accused_weight >= ending.scenario.roster.total
+    return
+  }
+
+  // With no conflict, each office's history is the start of every longer one.
+  for _, behind in ending.simulation.nodes {
+    for _, ahead in ending.simulation.nodes {
+      if behind.head.height <= ahead.head.height {
+        expect ahead.record.tree.descends_from(ahead.head, behind.head)
+      }
+    }
+  }
+}
+
+test "with under a third colluding, a healed network decides every transfer once" (seed: Int) {
+  ending = ending_of(random_scenario(seed) + "\nheal\nloss 0\nrounds 2", seed)
+  if 3 * ending.colluding_weight() >= ending.scenario.roster.total { return }
+
+  lodged = ending.scenario.steps.filter_map(step => if step is :lodge(_, sale) {
+    sale.number
+  } else {
+    none
+  })
+
+  for _, node in ending.simulation.nodes {
+    expect node.head.height == ending.simulation.round - 1
+    expect node.head == ending.simulation.nodes[0].head
+    history = node.record.tree.transfers_between(genesis, node.head)
+    expect history.map(sale => sale.number).sorted() == lodged
+  }
+}
+
+test "the random scenarios reach conflicts, and offenses of both kinds" {
+  audits = List.filled_by(300, seed => ending_of(random_scenario(seed), seed).audit)
+  offenses = audits.flat_map(found => found.accusations.map((_, accusation) => accusation.offense))
+  expect audits.count(found => found.conflict is not none) >= 10
+  expect offenses.has(:double_vote) and offenses.has(:spanning_vote)
+}
