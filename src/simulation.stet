@@ -24,6 +24,8 @@ pub fn play(scenario: Scenario, seed: Int, after_round: fn(Simulation)) -> Simul
       :loss(percent) => simulation.network.set_loss(percent)
       :partition(sides) => {
         simulation.sides = sides
+
+        // allow(slow-guard): it only runs once for each partition in the scenario
         simulation.network.partition(sides.map(side => scenario.without_colluders(side)))
       }
       :rounds(count) => for _ in 0..count {

@@ -1,0 +1,84 @@
+// Puts the end of a simulation into words: the final titles, any conflict, and the evidence.
+import unicode
+import ./audit { Audit }
+import ./chain { CheckpointId }
+import ./evidence { Accusation }
+import ./offices { OfficeId, Roster }
+import ./scenario { Scenario }
+import ./simulation { Simulation }
+import ./titles { Titles }
+import ./votes { Vote }
+
+pub fn render(scenario: Scenario, simulation: Simulation, audit: Audit) -> Text {
+  // Offices whose histories end at the same checkpoint have the same titles, and share a section.
+  var groups = Map<CheckpointId, List<OfficeId>>()
+  for office, node in simulation.nodes { groups.get_or_insert(node.head, []).push(office) }
+
+  var sections = groups.map((head, group) => {
+    titles = simulation.nodes[group[0]].titles(scenario.owners)
+    "Final titles at {names(scenario.roster, group)} (checkpoint {head.label()})\n"
+      + owner_lines(titles)
+      + unapplied_lines(scenario, titles)
+  })
+
+  sections.push(conflict_section(audit))
+  sections.push(evidence_section(scenario.roster, audit))
+  sections.join("\n")
+}
+
+fn names(roster: Roster, group: [OfficeId]) -> Text {
+  group.map(office => roster.offices[office].name).join(", ")
+}
+
+fn owner_lines(titles: Titles) -> Text {
+  rows: List<List<Text>> = titles.owners.map((parcel, owner) => [parcel, owner])
+  unicode.format_table(rows, []).lines().map(line => "  {line}\n").join("")
+}
+
+// Accounts for each of the scenario's transfers that hasn't changed a title.
+fn unapplied_lines(scenario: Scenario, titles: Titles) -> Text {
+  var lines = ""
+  for step in scenario.steps {
+    :lodge(_, transfer) = step else continue
+    status = match titles.outcomes.get(transfer.number) {
+      some(:applied) => continue
+      some(:refused) => "refused, as {transfer.seller} wasn't the owner"
+      none => "not final here"
+    }
+
+    sale = "{transfer.parcel} from {transfer.seller} to {transfer.buyer}"
+    lines.add("  - {sale} (line {transfer.number}): {status}\n")
+  }
+
+  lines
+}
+
+fn conflict_section(audit: Audit) -> Text {
+  conflict = audit.conflict else return "No final checkpoints conflict.\n"
+  (low, high) = (conflict.low.id.label(), conflict.high.id.label())
+  "CONFLICT: {low} and {high} are both final, on different branches.\n"
+}
+
+fn evidence_section(roster: Roster, audit: Audit) -> Text {
+  if audit.accusations.is_empty() { return "No office is accused.\n" }
+
+  var section = "Evidence\n"
+  for id, accusation in audit.accusations {
+    office = roster.offices[id]
+    section.add("  {office.name} (weight {office.weight}) {charge(accusation)}\n")
+    section.add(vote_line(accusation.first) + vote_line(accusation.second))
+  }
+
+  section + "The accused hold {audit.accused_weight} of the total weight of {roster.total}.\n"
+}
+
+fn charge(accusation: Accusation) -> Text {
+  match accusation.offense {
+    :double_vote => "voted twice at height {accusation.first.link.target.height}"
+    :spanning_vote => "cast a vote that spans another of its own"
+  }
+}
+
+fn vote_line(vote: Vote) -> Text {
+  "    {vote.link.source.label()} -> {vote.link.target.label()}\n"
+}
