@@ -1,4 +1,4 @@
-// finality [SCENARIO] [--seed N]
+// finality [SCENARIO] [--seed N] [--trace]
 //
 // Plays a scenario, audits the honest offices' records, and prints the titles and the evidence.
 import cli
@@ -13,6 +13,7 @@ import ./simulation
 data Options {
   file: cli.File?,  // the scenario to play, or else it's read from standard input
   seed: Int = 1,    // decides which messages are lost, and the order of the rest
+  trace: Bool,      // print what's justified and final after each round
 }
 
 Options is cli.Cli { file as "SCENARIO" }
@@ -32,7 +33,11 @@ fn main() -> u8 {
     return io.report(2, "finality: {system.unquoted_line(e.message)}")
   }
 
-  played = simulation.play(plan, options.seed, _ => {})
+  played = simulation.play(plan, options.seed, so_far => {
+    if options.trace { Console.print(report.progress(plan.roster, so_far)) }
+  })
+
+  if options.trace and played.round > 0 { Console.print("") }
 
   // The colluders hand in no records, so all the evidence is what honest offices received.
   findings = audit.examine(plan.roster, played.nodes.map((_, node) => node.record))

@@ -79,6 +79,19 @@ test "a rewritten history shows the vote that spans another" with scenarios {
   })
 }
 
+test "a trace shows each side's progress before the report" with scenarios {
+  rounds = """
+    round 1: justified 1:bb6b31f4, final 0:00000000 at north | justified 0:00000000, final 0:00000000 at south
+    round 2: justified 2:7f53eece, final 1:bb6b31f4 at north | justified 0:00000000, final 0:00000000 at south
+    round 3: justified 2:7f53eece, final 1:bb6b31f4 at north | justified 3:a7246edc, final 0:00000000 at south
+    round 4: justified 2:7f53eece, final 1:bb6b31f4 at north | justified 4:18b5f004, final 3:a7246edc at south
+    """
+  with_tool(() => {
+    expect run_command("--trace", input: rewrite).stdout
+      == "{rounds}\n\n{run_command("", input: rewrite).stdout}"
+  })
+}
+
 test "a scenario needs no parcels or rounds" with scenarios {
   stdout = """
     Final titles at a (checkpoint 0:00000000)

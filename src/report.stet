@@ -26,6 +26,20 @@ pub fn render(scenario: Scenario, simulation: Simulation, audit: Audit) -> Text 
   sections.join("\n")
 }
 
+// One line on how far the honest offices have got, with those that agree named together.
+pub fn progress(roster: Roster, simulation: Simulation) -> Text {
+  var groups = Map<(CheckpointId, CheckpointId), List<OfficeId>>()
+  for office, node in simulation.nodes {
+    groups.get_or_insert((node.anchor, node.head), []).push(office)
+  }
+
+  views = groups.map(((anchor, head), group) => {
+    "justified {anchor.label()}, final {head.label()} at {names(roster, group)}"
+  })
+
+  "round {simulation.round}: {views.join(" | ")}"
+}
+
 fn names(roster: Roster, group: [OfficeId]) -> Text {
   group.map(office => roster.offices[office].name).join(", ")
 }
