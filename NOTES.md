@@ -17,3 +17,19 @@
 5. Titles come only from final batches.
 6. An office never takes back a batch that it has treated as final.
 7. A parcel only changes hands when its owner is the seller, and no transfer takes effect twice.
+
+## Other rules
+- Exactly two-thirds is enough. Weights are whole numbers from 1, and their total fits in 63 bits.
+- A vote's height is its target's. The same vote sent twice is no offense.
+- The audit reads only the honest offices' records, and checks them once, at the end.
+- An offender is accused even if no conflict came of it, with one pair of votes however many it cast.
+  A colluder that broke no rule isn't accused.
+- If there are several conflicts, the lowest is printed.
+- Honest offices take turns to propose first. A later one proposes only if it has heard of no
+  checkpoint for the round on its branch. Colluders only vote: they don't propose or pass on messages.
+- An office builds on the highest justified checkpoint that it has seen extend its final history. It
+  takes the longest branch from there, and the lowest hash in a tie.
+- A batch has its transfers in the order of their lines. One whose seller isn't the owner at that
+  point is refused for good, even if the sale to that seller was only delayed.
+- A transfer on a branch that's given up goes into a later batch.
+- Sellers don't sign transfers. The office that takes one is trusted to have checked who lodged it.
