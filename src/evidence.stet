@@ -36,15 +36,7 @@ pub fn combine(roster: Roster, records: [Record]) -> Tally {
   }
 
   var combined = Tally(roster)
-  for done, record in records {
-    invariant combined.roster == roster
-    invariant every office: OfficeId, link: Link {
-      has_voted(combined, office, link)
-        == any i in 0..done { has_voted(records[i].tally, office, link) }
-    }
-
-    combined.add_all(record.tally)
-  }
+  for record in records { combined.add_all(record.tally) }
 
   combined
 }

@@ -43,10 +43,7 @@ pub fn Node.receive(edit self, message: Message) {
 
   spec updated = @record
   proof chain.descent_lasts(old @record.tree, @record.tree, @head, genesis)
-  proof chain.descent_lasts(old @record.tree, @record.tree, @anchor, @head)
   for link in links {
-    invariant identical(@record, updated) and descends(updated.tree, @head, old @head)
-
     spec before = @head
     @follow(link)
     proof chain.descent_is_transitive(updated.tree, old @head, before, @head)

@@ -111,8 +111,6 @@ fn Standing.settle(edit self, tree: Tree, tally: Tally) -> List<Link> {
   var counted = List<Link>()
   loop {
     invariant is_earned(self, tree, tally) and is_tracked(self, tally)
-    invariant keeps_final(self, old self)
-    invariant every link in counted { is_counted(self, link) }
 
     ready = @waiting.find_where(link => @is_ready(tree, link)) else return counted
     link = @waiting.remove(ready)

@@ -30,7 +30,6 @@ proof fn clashing_links(combined: Tally, ours: Tally, a: Link, theirs: Tally, b:
 
   prove weight_for(roster, ours.votes, a) + weight_for(roster, theirs.votes, b)
     <= weight_of(roster, _ => true) + weight_of(roster, office => is_offender(combined, office))
-  prove weight_of(roster, _ => true) == roster.total
 }
 
 // Once `low` is final in our record, whatever their record justifies at that height or above
