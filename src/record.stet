@@ -1,7 +1,7 @@
 // One office's record: the checkpoints and votes that it has received, and which checkpoints those
 // justify and make final. The answer doesn't depend on the order in which they came.
 import ./chain { Checkpoint, CheckpointId, Tree, descends, genesis }
-import ./offices { Roster }
+import ./offices { OfficeId, Roster }
 import ./tally { Tally, is_backed }
 import ./votes { Link, Vote }
 
@@ -76,6 +76,7 @@ pub fn Record.new(take roster: Roster) -> Record {
 
 // Returns the links that now justify their targets, and didn't before.
 pub fn Record.add_checkpoint(edit self, take checkpoint: Checkpoint) -> List<Link> {
+  claim @tree.checkpoints.has(old checkpoint.id) and identical(@tally, old @tally)
   claim chain.extends(@tree, old @tree) and keeps_final(@standing, old @standing)
   claim every link in result { is_counted(@standing, link) }
 
@@ -91,6 +92,12 @@ pub fn Record.add_checkpoint(edit self, take checkpoint: Checkpoint) -> List<Lin
 
 // Returns the links that now justify their targets, and didn't before.
 pub fn Record.add_vote(edit self, vote: Vote) -> List<Link> {
+  // A member's vote is kept, and no other vote is added or lost.
+  claim if vote.office < @tally.roster.offices.size { @tally.votes.has((vote.office, vote.link)) }
+  claim every key: (OfficeId, Link) {
+    key == (vote.office, vote.link) or @tally.votes.has(key) == (old @tally).votes.has(key)
+  }
+
   claim identical(@tree, old @tree) and keeps_final(@standing, old @standing)
   claim every link in result { is_counted(@standing, link) }
 
