@@ -1,7 +1,6 @@
 import random
 import ./chain { Checkpoint, genesis }
-import ./helpers { branch, free_for_all, record_of, roster_of, votes_for }
-import ./votes { Vote }
+import ./helpers { branch, free_for_all, model_breaks_a_rule, record_of, roster_of, votes_for }
 
 // A record of three equal offices, in which these voters have made `id` final by way of `child`.
 fn finalizing(
@@ -60,13 +59,6 @@ test "an office that has only fallen behind is no conflict" {
 test "no records show nothing" {
   expect examine(roster_of([1]), [])
     == Audit { conflict: none, accusations: Map(), accused_weight: 0 }
-}
-
-fn model_breaks_a_rule(a: Vote, b: Vote) -> Bool {
-  (x, y) = (a.link, b.link)
-  a.office == b.office
-    and ((x != y and x.target.height == y.target.height)
-      or x.source.height < y.source.height < y.target.height < x.target.height)
 }
 
 test "the audit finds every conflict and every offender that trying all pairs does" (seed: Int) {

@@ -85,3 +85,45 @@ pub fn free_for_all(edit rng: random.Rng) -> FreeForAll {
 pub fn sale(number: Int, seller: Str, buyer: Str) -> Transfer {
   Transfer { number, parcel: "mill", seller, buyer }
 }
+
+fn random_partition(edit rng: random.Rng, is_colluder: [Bool]) -> Text {
+  var sides = List<Text>.filled(rng.between(2, 3), "")
+  for office, colludes in is_colluder {
+    home = rng.below(sides.size)
+    for at in 0..sides.size {
+      if (if colludes { rng.chance(0.8) } else { at == home }) { sides[at].add(" o{office}") }
+    }
+  }
+
+  "partition{sides.filter(side => not side.is_empty()).join(" |")}"
+}
+
+// The first office is always honest.
+pub fn random_scenario(seed: Int) -> Text {
+  var rng = random.new(seed), lines: List<Text> = ["parcel mill p0"]
+  is_colluder = List.filled_by(rng.between(1, 6), office => office > 0 and rng.chance(0.35))
+  for office, colludes in is_colluder {
+    lines.push("{if colludes { "colluder" } else { "office" }} o{office} {rng.between(1, 5)}")
+  }
+
+  for _ in 0..rng.between(1, 6) {
+    lines.push(if rng.chance(0.8) { random_partition(edit rng, is_colluder) } else { "heal" })
+    lines.push("loss {[0, 0, 0, 20, 60, 100][rng.below(6)]}")
+    office = rng.below(is_colluder.size)
+    if not is_colluder[office] {
+      lines.push("transfer mill from p{rng.below(3)} to p{rng.below(3)} at o{office}")
+    }
+
+    lines.push("rounds {rng.below(5)}")
+  }
+
+  lines.join("\n")
+}
+
+// Whether one office cast both votes, and `a` is at the same height as `b` or spans it.
+pub fn model_breaks_a_rule(a: Vote, b: Vote) -> Bool {
+  (x, y) = (a.link, b.link)
+  a.office == b.office
+    and ((x != y and x.target.height == y.target.height)
+      or x.source.height < y.source.height < y.target.height < x.target.height)
+}

@@ -1,5 +1,10 @@
 // These tests run the real main on a simulated machine.
 import server/scenarios { CommandResult, run_command }
+import ./chain { Checkpoint, CheckpointId, genesis }
+import ./helpers { model_breaks_a_rule, random_scenario }
+import ./offices { OfficeId, Roster }
+import ./record { Record }
+import ./votes { Vote }
 
 const partition: [u8] = embed "../examples/partition.txt"
 const double_sale: [u8] = embed "../examples/double-sale.txt"
@@ -79,6 +84,18 @@ test "a rewritten history shows the vote that spans another" with scenarios {
   })
 }
 
+test "a conflict is reported wherever the office on its other branch is listed" with scenarios {
+  var offices: List<Text> = ["office a 1", "office b 1"]
+  offices.insert(each(0..3), "office c 2")
+  input = "{offices.join("\n")}\ncolluder x 2\npartition a b x | c x\nrounds 2"
+  with_tool(() => {
+    ran = run_command("", input)
+    expect ran.exit_code == 1 and ran.stdout.contains("\nCONFLICT: 1:")
+    expect ran.stdout.contains("\n  x (weight 2) voted twice at height 1\n")
+    expect ran.stdout.ends_with("\nThe accused hold 2 of the total weight of 6.\n")
+  })
+}
+
 test "a trace shows each side's progress before the report" with scenarios {
   rounds = """
     round 1: justified 1:bb6b31f4, final 0:00000000 at north | justified 0:00000000, final 0:00000000 at south
@@ -137,4 +154,135 @@ test "a damaged scenario is played or refused, and never crashes" (position: u16
   played = simulation.play(plan, 1, _ => {})
   findings = audit.examine(plan.roster, played.nodes.map((_, node) => node.record))
   expect report.render(plan, played, findings).starts_with("Final titles")
+}
+
+// The model below works out what the command should print from the honest offices' records. It
+// shares the simulation with the command, but not the audit, the titles or the report.
+data Holding { office: OfficeId, head: CheckpointId, record: Record }
+
+// The checkpoints that lead to `id` in this office's record, oldest first.
+fn model_history(held: Holding, id: CheckpointId) -> List<Checkpoint> {
+  if id == genesis { return [] }
+  checkpoint = held.record.tree.checkpoints[id]
+  model_history(held, checkpoint.parent) + [checkpoint]
+}
+
+fn model_owner(held: Holding) -> Text {
+  var owner = "p0"
+  for checkpoint in model_history(held, held.head) {
+    for sale in checkpoint.batch {
+      if sale.seller == owner { owner = sale.buyer }
+    }
+  }
+
+  owner
+}
+
+// Each pair of final checkpoints on different branches, with the lower one first.
+fn model_conflicts(holdings: [Holding]) -> List<(CheckpointId, CheckpointId)> {
+  finals = Set.of(holdings.flat_map(held => held.record.standing.finalized.keys()))
+  var conflicts = List<(CheckpointId, CheckpointId)>()
+  for held in holdings {
+    for high, _ in held.record.standing.finalized {
+      history = [genesis] + model_history(held, high).map(checkpoint => checkpoint.id)
+      for low in finals {
+        if low.height <= high.height and not history.has(low) { conflicts.push((low, high)) }
+      }
+    }
+  }
+
+  conflicts
+}
+
+// Each way to charge the office that cast these votes, and show two of them.
+fn model_charges(cast: [Vote]) -> List<Text> {
+  var charges = List<Text>()
+  for a in cast {
+    for b in cast.filter(other => model_breaks_a_rule(a, other)) {
+      charge = if a.link.target.height == b.link.target.height {
+        "voted twice at height {a.link.target.height}"
+      } else {
+        "cast a vote that spans another of its own"
+      }
+
+      charges.push("{charge}\n{model_line(a)}{model_line(b)}")
+      charges.push("{charge}\n{model_line(b)}{model_line(a)}")
+    }
+  }
+
+  charges
+}
+
+fn model_line(vote: Vote) -> Text {
+  "    {vote.link.source.label()} -> {vote.link.target.label()}\n"
+}
+
+fn expect_titles(sections: [Text], roster: Roster, holdings: [Holding]) {
+  groups = holdings.group_by(held => held.head).values()
+  expect sections.size == groups.size
+  for at, group in groups {
+    names = group.map(held => roster.offices[held.office].name).join(", ")
+    lines = sections[at].lines()
+    expect lines[0] == "Final titles at {names} (checkpoint {group[0].head.label()})"
+    expect group.all(held => lines[1] == "  mill  {model_owner(held)}")
+  }
+}
+
+fn expect_conflict(section: Str, exit_code: Int, holdings: [Holding]) {
+  conflicts = model_conflicts(holdings)
+  lowest = conflicts.map(((_, high)) => high.height).min() else {
+    expect exit_code == 0 and section == "No final checkpoints conflict."
+    return
+  }
+
+  expect exit_code == 1
+  expect conflicts.any(((low, high)) => {
+    pair = "{low.label()} and {high.label()}"
+    high.height == lowest and section == "CONFLICT: {pair} are both final, on different branches."
+  })
+}
+
+fn expect_evidence(section: Str, plan: Scenario, holdings: [Holding]) {
+  recorded = Set.of(holdings.flat_map(held => held.record.tally.votes.values())).keys()
+  var accused = 0, weight = 0
+  for id, office in plan.roster.offices {
+    charges = model_charges(recorded.filter(vote => vote.office == id))
+    if charges.is_empty() { continue }
+    expect plan.colluders.has(id)
+    expect charges.any(charge => {
+      section.contains("\n  {office.name} (weight {office.weight}) {charge}")
+    })
+
+    accused += 1
+    weight += office.weight
+  }
+
+  if accused == 0 {
+    expect section == "No office is accused.\n"
+  } else {
+    expect section.lines().size == 3 * accused + 2
+    expect section.ends_with("hold {weight} of the total weight of {plan.roster.total}.\n")
+  }
+}
+
+fn expect_model_report(seed: Int) {
+  input = random_scenario(seed)
+  plan = scenario.parse(input)
+  played = simulation.play(plan, seed, _ => {})
+  holdings =
+    played.nodes.map((office, node) => Holding { office, head: node.head, record: node.record })
+  ran = run_command("--seed={seed}", input)
+  sections: List<Text> = ran.stdout.split_text("\n\n").map(section => "{section}")
+  expect_titles(sections[..sections.size - 2], plan.roster, holdings)
+  expect_conflict(sections[sections.size - 2], ran.exit_code, holdings)
+  expect_evidence(sections[sections.size - 1], plan, holdings)
+}
+
+test "the command prints what the model does, for any scenario" (seed: Int) with scenarios {
+  with_tool(() => expect_model_report(seed))
+}
+
+// simulation.tests shows that these seeds reach conflicts, and offenses of both kinds.
+test "the command prints what the model does, for scenarios that are known to vary" with scenarios {
+  with_tool(() => for seed in 0..300 { expect_model_report(seed) })
 }

@@ -1,6 +1,6 @@
-import random
 import ./audit { Audit }
 import ./chain { genesis }
+import ./helpers { random_scenario }
 
 data Ending { scenario: Scenario, simulation: Simulation, audit: Audit }
 
@@ -61,40 +61,6 @@ test "the side without two-thirds takes the other's history when the partition h
 test "a colluder that has broken no rule isn't accused" {
   ending = ending_of("office a 1\ncolluder b 5\nrounds 4")
   expect ending.final_heights() == [3] and ending.audit.accusations.is_empty()
-}
-
-fn random_partition(edit rng: random.Rng, is_colluder: [Bool]) -> Text {
-  var sides = List<Text>.filled(rng.between(2, 3), "")
-  for office, colludes in is_colluder {
-    home = rng.below(sides.size)
-    for at in 0..sides.size {
-      if (if colludes { rng.chance(0.8) } else { at == home }) { sides[at].add(" o{office}") }
-    }
-  }
-
-  "partition{sides.filter(side => not side.is_empty()).join(" |")}"
-}
-
-// The first office is always honest.
-fn random_scenario(seed: Int) -> Text {
-  var rng = random.new(seed), lines: List<Text> = ["parcel mill p0"]
-  is_colluder = List.filled_by(rng.between(1, 6), office => office > 0 and rng.chance(0.35))
-  for office, colludes in is_colluder {
-    lines.push("{if colludes { "colluder" } else { "office" }} o{office} {rng.between(1, 5)}")
-  }
-
-  for _ in 0..rng.between(1, 6) {
-    lines.push(if rng.chance(0.8) { random_partition(edit rng, is_colluder) } else { "heal" })
-    lines.push("loss {[0, 0, 0, 20, 60, 100][rng.below(6)]}")
-    office = rng.below(is_colluder.size)
-    if not is_colluder[office] {
-      lines.push("transfer mill from p{rng.below(3)} to p{rng.below(3)} at o{office}")
-    }
-
-    lines.push("rounds {rng.below(5)}")
-  }
-
-  lines.join("\n")
 }
 
 fn Ending.colluding_weight(self) -> Int {
