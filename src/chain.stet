@@ -39,6 +39,11 @@ pub type Tree {
   by_height: Map<Size, List<CheckpointId>> = Map(),
 }
   claim every id, checkpoint in @checkpoints { checkpoint.id == id }
+  // The index lists every checkpoint under its height, and nothing else.
+  claim every id, _ in @checkpoints { @by_height.get(id.height) is some(ids) and ids.has(id) }
+  claim every height, ids in @by_height {
+    every id in ids { id.height == height and @checkpoints.has(id) }
+  }
 
 pub fn Tree.new() -> Tree { Tree {} }
 
@@ -83,7 +88,15 @@ pub fn Tree.descends_from(self, id: CheckpointId, ancestor: CheckpointId) -> Boo
 // Returns a descendant of `ancestor` at this height. If there are several, it's the one with the
 // lowest digest, so that offices which have the same checkpoints choose alike.
 pub fn Tree.descendant_at(self, ancestor: CheckpointId, height: Size) -> CheckpointId? {
-  claim if result is some(id) { descends(self, id, ancestor) }
+  claim if result is some(id) {
+    @checkpoints.has(id) and id.height == height and descends(self, id, ancestor)
+  }
+
+  claim every other, _ in @checkpoints {
+    if other.height == height and descends(self, other, ancestor) {
+      result is some(id) and id.digest <= other.digest
+    }
+  }
 
   candidates = try @by_height.get(height)
   candidates.filter(id => @descends_from(id, ancestor)).min_by(id => id.digest)

@@ -28,6 +28,12 @@ test "the choice between two branches doesn't depend on which came first" {
   expect tree_of(left + right).descendant_at(right[0].id, 2) == right[1].id
 }
 
+test "in a tie, the branch with the lowest hash is chosen" {
+  rivals = List.filled_by(5, proposer => Checkpoint(genesis, proposer, []))
+  labels = rivals.map(rival => rival.id.label())
+  expect tree_of(rivals).descendant_at(genesis, 1)?.label() == labels.min()
+}
+
 test "different batches have different ids" (first: List<Transfer>, second: List<Transfer>) {
   expect (Checkpoint(genesis, 0, first).id == Checkpoint(genesis, 0, second).id)
     == (first == second)
