@@ -111,6 +111,8 @@ pub fn Node.titles(self, opening: Map<Text, Text>) -> Titles {
     and sales == batches(@record.tree, 0, @head)
     and result == replayed
 
+  claim titles.follows_from(result, opening, batches(@record.tree, 0, @head))
+
   // Whoever holds a parcel had it from the start, or bought it in a final checkpoint's history.
   claim every parcel, owner in result.owners {
     opening.get(parcel) == owner or any sale in batches(@record.tree, 0, @head) {

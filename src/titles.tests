@@ -9,6 +9,11 @@ test "a parcel passes along a line of sales" {
   expect titles.outcomes.values() == [:applied, :applied]
 }
 
+test "transfers count in the order of the history, and not of their numbers" {
+  titles = after([sale(2, "ada", "cy"), sale(1, "ada", "bo")])
+  expect titles.owners["mill"] == "cy" and titles.outcomes[1] == :refused
+}
+
 test "a parcel that's sold twice goes to the first buyer" {
   titles = after([sale(1, "ada", "bo"), sale(2, "ada", "cy")])
   expect titles.owners["mill"] == "bo"
