@@ -24,7 +24,8 @@
 - The audit reads only the honest offices' records, and checks them once, at the end.
 - An offender is accused even if no conflict came of it, with one pair of votes however many it cast.
   A colluder that broke no rule isn't accused.
-- If there are several conflicts, the lowest is printed.
+- A conflict is printed whenever there is one. If there are several, it's the lowest, going by the
+  higher of its two checkpoints. That's shown with the nearest final checkpoint at or below it.
 - Honest offices take turns to propose first. A later one proposes only if it has heard of no
   checkpoint for the round on its branch. Colluders only vote: they don't propose or pass on messages.
 - An office builds on the highest justified checkpoint that it has seen extend its final history. It

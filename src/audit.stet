@@ -1,9 +1,11 @@
 // What the offices' records show when they're put together: whether finality conflicts, and who
 // broke the voting rules.
-import ./chain { CheckpointId, descends }
+part proofs/audit
+
+import ./chain { CheckpointId, descends, genesis }
 import ./evidence { Accusation, has_voted, shows_votes }
 import ./offices { OfficeId, Roster, weight_of }
-import ./record { Record, is_final }
+import ./record { Record, is_final, justified_is_rooted }
 import ./safety
 import ./voter { Voter }
 import ./votes { Link }
@@ -27,6 +29,22 @@ spec fn is_final_in(records: [Record], finality: Finality) -> Bool {
   finality.record < records.size and is_final(records[finality.record].standing, finality.id)
 }
 
+// The records agree on each checkpoint's parent, as they do unless SHA-256 has a collision.
+pub spec fn has_no_collision(records: [Record]) -> Bool {
+  every ours in records {
+    every theirs in records { chain.agree(ours.tree, theirs.tree) }
+  }
+}
+
+// If there's any conflict then one is reported, and its higher checkpoint is as low as any.
+pub spec fn misses_no_conflict(records: [Record], reported: Conflict?) -> Bool {
+  every low: Finality, high: Finality {
+    if is_conflict(records, low, high) {
+      reported is some(found) and found.high.id.height <= high.id.height
+    }
+  }
+}
+
 pub spec fn is_recorded(records: [Record], office: OfficeId, link: Link) -> Bool {
   any record in records { has_voted(record.tally, office, link) }
 }
@@ -48,8 +66,9 @@ pub fn examine(roster: Roster, records: [Record]) -> Audit {
       and is_recorded(records, office, accusation.second.link)
   }
 
-  // A conflict that it reports is a real one.
+  // A conflict that it reports is a real one, and it reports the lowest whenever there are any.
   claim if result.conflict is some(found) { is_conflict(records, found.low, found.high) }
+  claim if has_no_collision(records) { misses_no_conflict(records, result.conflict) }
 
   combined = evidence.combine(roster, records)
   accusations = evidence.accuse(combined)
@@ -97,25 +116,38 @@ fn weigh(roster: Roster, accusations: Map<OfficeId, Accusation>) -> Int {
 // height, each descends from the one before.
 fn find_conflict(records: [Record]) -> Conflict? {
   claim if result is some(found) { is_conflict(records, found.low, found.high) }
+  claim if has_no_collision(records) { misses_no_conflict(records, result) }
 
   finals = final_checkpoints(records).sorted_by(finality => finality.id.height)
   for at in 1..finals.size {
+    invariant is_line(records, finals, at)
+
     (low, high) = (finals[at - 1], finals[at])
     if not records[high.record].tree.descends_from(high.id, low.id) {
+      proof conflicts_are_past_the_line(records, finals, at)
       return Conflict { low, high }
     }
   }
 
+  proof conflicts_are_past_the_line(records, finals, finals.size)
   none
 }
 
 // Lists each final checkpoint once, with the first record that has it.
 fn final_checkpoints(records: [Record]) -> List<Finality> {
   claim every finality in result { is_final_in(records, finality) }
+  claim every record in records { lists_finals(result, record) }
 
   var finals = List<Finality>(), seen = Set<CheckpointId>()
   for at, record in records {
+    invariant every id in seen { is_listed(finals, id) }
+    invariant every done in 0..at {
+      every id, _ in records[done].standing.finalized { seen.has(id) }
+    }
+
     for id, _ in record.standing.finalized {
+      invariant every known in seen { is_listed(finals, known) }
+
       if seen.add(id) { finals.push(Finality { id, record: at }) }
     }
   }

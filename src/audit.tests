@@ -40,6 +40,24 @@ test "a conflict with no double vote shows a span" {
   expect audit.accusations[1].offense == :spanning_vote
 }
 
+// A record in which these voters have backed every link of a line from the genesis.
+fn backing(voters: [OfficeId], line: [Checkpoint]) -> Record {
+  record_of([1, 1, 1], line, line.flat_map(each => votes_for(voters, each.parent, each.id)))
+}
+
+test "of several conflicts, the lowest is reported" {
+  (left, right) = (branch(genesis, 4, proposer: 0), branch(genesis, 4, proposer: 2))
+  found = examine(roster_of([1, 1, 1]), [backing([0, 1], left), backing([1, 2], right)]).conflict
+  expect found?.low.id == left[0].id and found?.high.id == right[0].id
+}
+
+test "a conflict is shown with the nearest final checkpoint below it" {
+  (left, right) = (branch(genesis, 3, proposer: 0), branch(genesis, 5, proposer: 2))
+  records = [backing([0, 1], left), finalizing([1, 2], right, right[3].id, right[4].id)]
+  found = examine(roster_of([1, 1, 1]), records).conflict
+  expect found?.low.id == left[1].id and found?.high.id == right[3].id
+}
+
 test "an office that has only fallen behind is no conflict" {
   line = branch(genesis, 4)
   audit = examine(roster_of([1, 1, 1]), [

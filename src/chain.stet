@@ -153,3 +153,21 @@ pub proof fn descent_lasts(earlier: Tree, later: Tree, id: CheckpointId, ancesto
     descent_lasts(earlier, later, checkpoint.parent, ancestor)
   }
 }
+
+// No id has a different parent in each tree. That would take a collision in SHA-256.
+pub spec fn agree(ours: Tree, theirs: Tree) -> Bool {
+  every id, checkpoint in ours.checkpoints {
+    if theirs.checkpoints.get(id) is some(other) { other.parent == checkpoint.parent }
+  }
+}
+
+// A tree that has a checkpoint's whole history has each ancestor that another tree knows of.
+pub proof fn descent_is_shared(ours: Tree, theirs: Tree, id: CheckpointId, ancestor: CheckpointId) {
+  require agree(ours, theirs) and descends(ours, id, ancestor) and descends(theirs, id, genesis)
+  decreases id.height
+  claim descends(theirs, id, ancestor) and descends(theirs, ancestor, genesis)
+
+  if id != ancestor and ours.checkpoints.get(id) is some(checkpoint) {
+    descent_is_shared(ours, theirs, checkpoint.parent, ancestor)
+  }
+}

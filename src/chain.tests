@@ -39,6 +39,12 @@ test "different batches have different ids" (first: List<Transfer>, second: List
     == (first == second)
 }
 
+// The audit's proof supposes this.
+test "different parents give different ids" (first: [u8; 32], second: [u8; 32], height: u8) {
+  ids = [first, second].map(digest => Checkpoint(CheckpointId { height, digest }, 0, []).id)
+  expect (ids[0] == ids[1]) == (first == second)
+}
+
 test "a branch's transfers are listed oldest first, without those of other branches" {
   sales = List.filled_by(4, number => sale(number, "ada", "bo"))
   first = Checkpoint(genesis, 0, [sales[0], sales[1]])

@@ -131,3 +131,15 @@ fn Standing.is_ready(self, tree: Tree, link: Link) -> Bool {
   (link.source == genesis or @justified.has(link.source))
     and tree.descends_from(link.target, link.source)
 }
+
+// A record has the whole history of each checkpoint that it justifies.
+pub proof fn justified_is_rooted(record: Record, id: CheckpointId) {
+  require is_justified(record.standing, id)
+  decreases id.height
+  claim descends(record.tree, id, genesis)
+
+  if record.standing.justified.get(id) is some(link) {
+    justified_is_rooted(record, link.source)
+    chain.descent_is_transitive(record.tree, genesis, link.source, id)
+  }
+}
