@@ -144,6 +144,15 @@ pub proof fn descent_is_transitive(
   }
 }
 
+pub proof fn descendants_are_inherited(tree: Tree, low: CheckpointId, middle: CheckpointId) {
+  require descends(tree, middle, low)
+  claim every high: CheckpointId {
+    if descends(tree, high, middle) { descends(tree, high, low) }
+  } by {
+    descent_is_transitive(tree, low, middle, high)
+  }
+}
+
 pub proof fn descent_lasts(earlier: Tree, later: Tree, id: CheckpointId, ancestor: CheckpointId) {
   require extends(later, earlier) and descends(earlier, id, ancestor)
   decreases id.height

@@ -5,7 +5,7 @@
 import ./chain { Checkpoint, CheckpointId, batches, descends, genesis }
 import ./offices { OfficeId, Roster }
 import ./pool { Pool }
-import ./record { Record, is_counted, is_final }
+import ./record { Record, is_counted, is_direct, is_final }
 import ./titles { Titles, Transfer }
 import ./voter { Voter }
 import ./votes { Link, SigningKey, Vote }
@@ -22,10 +22,21 @@ pub type Node {
 }
   claim is_final(@record.standing, @head)
   claim descends(@record.tree, @head, genesis) and descends(@record.tree, @anchor, @head)
+  // It never lags: nothing that's final in its record is built on its head.
+  claim is_head_current(@record, @head, [])
   // An office never takes back a final batch: its history only grows at the end.
   claim every method {
     descends(@record.tree, @head, old @head) and chain.extends(@record.tree, old @record.tree)
   }
+
+// No final checkpoint is built on `head`, apart from those of the links that are still to follow.
+spec fn is_head_current(record: Record, head: CheckpointId, pending: [Link]) -> Bool {
+  every id, _ in record.standing.finalized {
+    id == head
+      or not descends(record.tree, id, head)
+      or any link in pending { link.source == id and is_direct(link) }
+  }
+}
 
 pub fn Node.new(take roster: Roster, take key: SigningKey) -> Node {
   require roster.total > 0
@@ -41,30 +52,46 @@ pub fn Node.receive(edit self, message: Message) {
     :vote(vote) => @record.add_vote(vote)
   }
 
-  spec updated = @record
   proof chain.descent_lasts(old @record.tree, @record.tree, @head, genesis)
-  for link in links {
+  proof chain.descent_lasts(old @record.tree, @record.tree, @anchor, @head)
+  proof record.ancestry_is_settled(old @record, @record.tree, @head)
+  for at, link in links {
+    invariant is_final(@record.standing, @head) and descends(@record.tree, @anchor, @head)
+    invariant descends(@record.tree, @head, old @head)
+    invariant is_head_current(@record, @head, links[at..])
+
     spec before = @head
-    @follow(link)
-    proof chain.descent_is_transitive(updated.tree, old @head, before, @head)
+    follow(@record, link, edit @head, edit @anchor, edit @pool)
+    proof chain.descent_is_transitive(@record.tree, old @head, before, @head)
+    proof chain.descendants_are_inherited(@record.tree, before, @head)
   }
+
+  proof chain.descent_is_transitive(@record.tree, genesis, old @head, @head)
 }
 
 // Moves up to a link that has just justified its target, unless it's outside this office's history.
-fn Node.follow(edit self, link: Link) {
-  proved require is_counted(@record.standing, link)
-  claim identical(@record, old @record)
+// It isn't a method, since a Node's claims only hold again once every new link has been followed.
+fn follow(
+  record: Record,
+  link: Link,
+  edit head: CheckpointId,
+  edit anchor: CheckpointId,
+  edit pool: Pool,
+) {
+  proved require descends(record.tree, anchor, head)
+  spec extends_history = is_direct(link) and descends(record.tree, link.source, old head)
+  claim head == if extends_history { link.source } else { old head }
+  claim descends(record.tree, anchor, head)
 
-  tree = @record.tree
-  if link.target.height == link.source.height + 1 and tree.descends_from(link.source, @head) {
-    proof chain.descent_is_transitive(tree, genesis, @head, link.source)
-    @pool.settle(tree.transfers_between(@head, link.source))
-    @head = link.source
-    if not tree.descends_from(@anchor, @head) { @anchor = @head }
+  tree = record.tree
+  if link.target.height == link.source.height + 1 and tree.descends_from(link.source, head) {
+    pool.settle(tree.transfers_between(head, link.source))
+    head = link.source
+    if not tree.descends_from(anchor, head) { anchor = head }
   }
 
-  if link.target.height > @anchor.height and tree.descends_from(link.target, @head) {
-    @anchor = link.target
+  if link.target.height > anchor.height and tree.descends_from(link.target, head) {
+    anchor = link.target
   }
 }
 

@@ -30,6 +30,16 @@ test "a sale changes the title when its batch is final, and not when it's only j
   expect node.head == first.id and node.mill_owner() == "bo"
 }
 
+test "an office moves up through all that one late checkpoint makes final" {
+  line = branch(genesis, 4)
+  var node = first_office()
+  node.hear(line[1..])
+  for checkpoint in reverse line { node.hear_votes(checkpoint.parent, checkpoint.id) }
+  expect node.head == genesis
+  node.hear(line[..1])
+  expect node.head == line[2].id and node.anchor == line[3].id
+}
+
 test "an office proposes only what's missing, and votes once in a round" {
   var node = first_office()
   expect node.vote(3) is none

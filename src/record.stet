@@ -68,6 +68,16 @@ pub spec fn keeps_final(later: Standing, earlier: Standing) -> Bool {
   every id, _ in earlier.finalized { later.finalized.has(id) }
 }
 
+// Whatever has become justified or final since `earlier` did so by one of these links.
+pub spec fn explains(links: [Link], later: Standing, earlier: Standing) -> Bool {
+  (every id, _ in later.justified {
+    earlier.justified.has(id) or any link in links { link.target == id }
+  })
+    and (every id, _ in later.finalized {
+      earlier.finalized.has(id) or any link in links { link.source == id and is_direct(link) }
+    })
+}
+
 pub fn Record.new(take roster: Roster) -> Record {
   require roster.total > 0
 
@@ -79,6 +89,7 @@ pub fn Record.add_checkpoint(edit self, take checkpoint: Checkpoint) -> List<Lin
   claim @tree.checkpoints.has(old checkpoint.id) and identical(@tally, old @tally)
   claim chain.extends(@tree, old @tree) and keeps_final(@standing, old @standing)
   claim every link in result { is_counted(@standing, link) }
+  claim explains(result, @standing, old @standing)
 
   @tree.add(checkpoint)
   prove every id: CheckpointId, ancestor: CheckpointId {
@@ -100,6 +111,7 @@ pub fn Record.add_vote(edit self, vote: Vote) -> List<Link> {
 
   claim identical(@tree, old @tree) and keeps_final(@standing, old @standing)
   claim every link in result { is_counted(@standing, link) }
+  claim explains(result, @standing, old @standing)
 
   had_two_thirds = @tally.has_two_thirds(vote.link)
   @tally.add(vote)
@@ -114,10 +126,12 @@ fn Standing.settle(edit self, tree: Tree, tally: Tally) -> List<Link> {
   claim is_earned(self, tree, tally) and is_tracked(self, tally) and keeps_final(self, old self)
   claim every link in @waiting { not justifies(self, tree, tally, link) }
   claim every link in result { is_counted(self, link) }
+  claim explains(result, self, old self)
 
   var counted = List<Link>()
   loop {
     invariant is_earned(self, tree, tally) and is_tracked(self, tally)
+    invariant explains(counted, self, old self)
 
     ready = @waiting.find_where(link => @is_ready(tree, link)) else return counted
     link = @waiting.remove(ready)
@@ -141,5 +155,18 @@ pub proof fn justified_is_rooted(record: Record, id: CheckpointId) {
   if record.standing.justified.get(id) is some(link) {
     justified_is_rooted(record, link.source)
     chain.descent_is_transitive(record.tree, genesis, link.source, id)
+  }
+}
+
+// So checkpoints that arrive later give it no new ancestors.
+pub proof fn ancestry_is_settled(record: Record, later: Tree, ancestor: CheckpointId) {
+  require chain.extends(later, record.tree)
+  claim every id: CheckpointId {
+    if is_justified(record.standing, id) and descends(later, id, ancestor) {
+      descends(record.tree, id, ancestor)
+    }
+  } by {
+    justified_is_rooted(record, id)
+    chain.descent_is_shared(later, record.tree, id, ancestor)
   }
 }
