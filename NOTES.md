@@ -28,8 +28,9 @@
   higher of its two checkpoints. That's shown with the nearest final checkpoint at or below it.
 - Honest offices take turns to propose first. A later one proposes only if it has heard of no
   checkpoint for the round on its branch. Colluders only vote: they don't propose or pass on messages.
-- An office builds on the highest justified checkpoint that it has seen extend its final history. It
-  takes the longest branch from there, and the lowest hash in a tie.
+- An office builds on the highest justified checkpoint that extends its final history, and in a tie,
+  the first that it saw justified. It takes the longest branch from there, and the lowest hash in a
+  tie.
 - A batch has its transfers in the order of their lines. One whose seller isn't the owner at that
   point is refused for good, even if the sale to that seller was only delayed.
 - A transfer on a branch that's given up goes into a later batch.

@@ -5,7 +5,7 @@
 import ./chain { Checkpoint, CheckpointId, batches, descends, genesis }
 import ./offices { OfficeId, Roster }
 import ./pool { Pool }
-import ./record { Record, is_counted, is_direct, is_final }
+import ./record { Record, is_counted, is_direct, is_final, is_justified }
 import ./titles { Titles, Transfer }
 import ./voter { Voter }
 import ./votes { Link, SigningKey, Vote }
@@ -24,6 +24,8 @@ pub type Node {
   claim descends(@record.tree, @head, genesis) and descends(@record.tree, @anchor, @head)
   // It never lags: nothing that's final in its record is built on its head.
   claim is_head_current(@record, @head, [])
+  // It builds on the highest justified checkpoint that extends its history.
+  claim is_justified(@record.standing, @anchor) and is_anchor_highest(@record, @head, @anchor, [])
   // An office never takes back a final batch: its history only grows at the end.
   claim every method {
     descends(@record.tree, @head, old @head) and chain.extends(@record.tree, old @record.tree)
@@ -35,6 +37,20 @@ spec fn is_head_current(record: Record, head: CheckpointId, pending: [Link]) -> 
     id == head
       or not descends(record.tree, id, head)
       or any link in pending { link.source == id and is_direct(link) }
+  }
+}
+
+// No justified checkpoint that's built on `head` is above `anchor`, with the same exception.
+spec fn is_anchor_highest(
+  record: Record,
+  head: CheckpointId,
+  anchor: CheckpointId,
+  pending: [Link],
+) -> Bool {
+  every id, _ in record.standing.justified {
+    id.height <= anchor.height
+      or not descends(record.tree, id, head)
+      or any link in pending { link.target == id }
   }
 }
 
@@ -59,6 +75,8 @@ pub fn Node.receive(edit self, message: Message) {
     invariant is_final(@record.standing, @head) and descends(@record.tree, @anchor, @head)
     invariant descends(@record.tree, @head, old @head)
     invariant is_head_current(@record, @head, links[at..])
+    invariant is_justified(@record.standing, @anchor)
+    invariant is_anchor_highest(@record, @head, @anchor, links[at..])
 
     spec before = @head
     follow(@record, link, edit @head, edit @anchor, edit @pool)
@@ -78,21 +96,42 @@ fn follow(
   edit anchor: CheckpointId,
   edit pool: Pool,
 ) {
-  proved require descends(record.tree, anchor, head)
+  proved require is_counted(record.standing, link)
+  proved require is_justified(record.standing, anchor) and descends(record.tree, anchor, head)
   spec extends_history = is_direct(link) and descends(record.tree, link.source, old head)
   claim head == if extends_history { link.source } else { old head }
-  claim descends(record.tree, anchor, head)
+  claim is_justified(record.standing, anchor) and descends(record.tree, anchor, head)
+  claim every id, _ in record.standing.justified {
+    if descends(record.tree, id, head) and (id == link.target or id.height <= (old anchor).height) {
+      id.height <= anchor.height
+    }
+  }
 
   tree = record.tree
   if link.target.height == link.source.height + 1 and tree.descends_from(link.source, head) {
     pool.settle(tree.transfers_between(head, link.source))
     head = link.source
-    if not tree.descends_from(anchor, head) { anchor = head }
+    if not tree.descends_from(anchor, head) { anchor = highest_justified(record, head) }
   }
 
   if link.target.height > anchor.height and tree.descends_from(link.target, head) {
     anchor = link.target
   }
+}
+
+// Searches the whole record, which is only needed when an office has to give up its anchor. Any
+// checkpoint may have been passed over for that one. In a tie, the first to be justified wins.
+fn highest_justified(record: Record, head: CheckpointId) -> CheckpointId {
+  proved require is_justified(record.standing, head)
+  claim is_justified(record.standing, result) and descends(record.tree, result, head)
+  claim is_anchor_highest(record, head, result, [])
+
+  var highest = head
+  for id, _ in record.standing.justified {
+    if id.height > highest.height and record.tree.descends_from(id, head) { highest = id }
+  }
+
+  highest
 }
 
 // Returns the checkpoints that bring its branch up to this round's height, or none if another

@@ -64,6 +64,29 @@ test "an office leaves a longer branch for a justified one, and takes its transf
   expect proposed.map(checkpoint => checkpoint.batch.size) == [1, 0, 0]
 }
 
+test "an office that has to give up its branch builds on the highest justified checkpoint left" {
+  (ours, theirs) = (branch(genesis, 4, proposer: 1), branch(genesis, 5, proposer: 2))
+  var node = first_office()
+  node.hear(ours + theirs)
+  node.hear_votes(genesis, theirs[4].id)
+  node.hear_votes(genesis, ours[0].id)
+  node.hear_votes(ours[0].id, ours[3].id)
+  expect node.anchor == theirs[4].id
+
+  node.hear_votes(ours[0].id, ours[1].id)
+  expect node.head == ours[0].id and node.anchor == ours[3].id
+}
+
+test "of two justified checkpoints at one height, an office stays with the first" {
+  (ours, theirs) = (branch(genesis, 1, proposer: 1), branch(genesis, 1, proposer: 2))
+  (first, second) = each((ours[0].id, theirs[0].id), (theirs[0].id, ours[0].id))
+  var node = first_office()
+  node.hear(ours + theirs)
+  node.hear_votes(genesis, first)
+  node.hear_votes(genesis, second)
+  expect node.anchor == first
+}
+
 test "an office keeps its history when a conflicting one becomes final" {
   (ours, theirs) = (branch(genesis, 2, proposer: 1), branch(genesis, 4, proposer: 2))
   var node = first_office()

@@ -63,9 +63,10 @@ spec fn is_tracked(standing: Standing, tally: Tally) -> Bool {
     })
 }
 
-// Whatever was final still is.
-pub spec fn keeps_final(later: Standing, earlier: Standing) -> Bool {
-  every id, _ in earlier.finalized { later.finalized.has(id) }
+// Whatever was justified or final still is.
+pub spec fn keeps_all(later: Standing, earlier: Standing) -> Bool {
+  (every id, _ in earlier.justified { later.justified.has(id) })
+    and (every id, _ in earlier.finalized { later.finalized.has(id) })
 }
 
 // Whatever has become justified or final since `earlier` did so by one of these links.
@@ -87,7 +88,7 @@ pub fn Record.new(take roster: Roster) -> Record {
 // Returns the links that now justify their targets, and didn't before.
 pub fn Record.add_checkpoint(edit self, take checkpoint: Checkpoint) -> List<Link> {
   claim @tree.checkpoints.has(old checkpoint.id) and identical(@tally, old @tally)
-  claim chain.extends(@tree, old @tree) and keeps_final(@standing, old @standing)
+  claim chain.extends(@tree, old @tree) and keeps_all(@standing, old @standing)
   claim every link in result { is_counted(@standing, link) }
   claim explains(result, @standing, old @standing)
 
@@ -109,7 +110,7 @@ pub fn Record.add_vote(edit self, vote: Vote) -> List<Link> {
     key == (vote.office, vote.link) or @tally.votes.has(key) == (old @tally).votes.has(key)
   }
 
-  claim identical(@tree, old @tree) and keeps_final(@standing, old @standing)
+  claim identical(@tree, old @tree) and keeps_all(@standing, old @standing)
   claim every link in result { is_counted(@standing, link) }
   claim explains(result, @standing, old @standing)
 
@@ -123,7 +124,7 @@ pub fn Record.add_vote(edit self, vote: Vote) -> List<Link> {
 // Counts the waiting links that are ready, which may make others ready in turn, and returns them.
 fn Standing.settle(edit self, tree: Tree, tally: Tally) -> List<Link> {
   proved require is_earned(self, tree, tally) and is_tracked(self, tally)
-  claim is_earned(self, tree, tally) and is_tracked(self, tally) and keeps_final(self, old self)
+  claim is_earned(self, tree, tally) and is_tracked(self, tally) and keeps_all(self, old self)
   claim every link in @waiting { not justifies(self, tree, tally, link) }
   claim every link in result { is_counted(self, link) }
   claim explains(result, self, old self)
