@@ -8,9 +8,13 @@ import ./pool { Pool }
 import ./record { Record, is_counted, is_direct, is_final, is_justified }
 import ./titles { Titles, Transfer }
 import ./voter { Voter }
-import ./votes { Link, SigningKey, Vote }
+import ./votes { Link, SigningKey, Vote, clash }
 
 pub type Message = transfer(Transfer) | checkpoint(Checkpoint) | vote(Vote)
+
+pub spec fn is_vote(message: Message, office: OfficeId, link: Link) -> Bool {
+  message is :vote(vote) and vote.office == office and vote.link == link
+}
 
 pub type Node {
   pub readonly office: OfficeId,
@@ -26,10 +30,24 @@ pub type Node {
   claim is_head_current(@record, @head, [])
   // It builds on the highest justified checkpoint that extends its history.
   claim is_justified(@record.standing, @anchor) and is_anchor_highest(@record, @head, @anchor, [])
+  // It only signs in its own name, which never changes.
+  claim @voter.office() == @office
+  claim every method {
+    @office == old @office and @record.tally.roster == old @record.tally.roster
+  }
   // An office never takes back a final batch: its history only grows at the end.
   claim every method {
     descends(@record.tree, @head, old @head) and chain.extends(@record.tree, old @record.tree)
   }
+
+// The links that this office has voted for. No two of them are an offense.
+pub spec fn Node.signed(self) -> [Link] {
+  claim every a in result {
+    every b in result { not clash(a, b) }
+  }
+
+  @voter.signed
+}
 
 // No final checkpoint is built on `head`, apart from those of the links that are still to follow.
 spec fn is_head_current(record: Record, head: CheckpointId, pending: [Link]) -> Bool {
@@ -62,6 +80,17 @@ pub fn Node.new(take roster: Roster, take key: SigningKey) -> Node {
 
 // Messages may come in any order, and more than once.
 pub fn Node.receive(edit self, message: Message) {
+  claim @signed() == (old self).signed()
+
+  // Its record keeps each checkpoint and each member's vote, and gains no other vote.
+  claim if message is :checkpoint(checkpoint) { @record.tree.checkpoints.has(checkpoint.id) }
+  claim every office in 0..@record.tally.roster.offices.size {
+    every link: Link {
+      @record.tally.votes.has((office, link))
+        == ((old @record).tally.votes.has((office, link)) or is_vote(message, office, link))
+    }
+  }
+
   links = match message {
     :transfer(transfer) => return @pool.add(transfer)
     :checkpoint(checkpoint) => @record.add_checkpoint(checkpoint)
@@ -152,6 +181,21 @@ pub fn Node.propose(self, round: Size) -> List<Checkpoint> {
 
 // Votes for the link from its anchor to this round's checkpoint, if it has one and may sign that.
 pub fn Node.vote(edit self, round: Size) -> Vote? {
+  claim identical(@record, old @record)
+
+  // Each vote that it gives out is in its own name, and is among those that it has signed.
+  claim if result is some(vote) {
+    vote.office == @office and @signed() == (old self).signed() + [vote.link]
+  } else {
+    @signed() == (old self).signed()
+  }
+
+  claim if result is some(vote) {
+    vote.link.source == @anchor
+      and vote.link.target.height == round
+      and descends(@record.tree, vote.link.target, @anchor)
+  }
+
   target = try @record.tree.descendant_at(@anchor, round)
   if target.height <= @anchor.height { return none }
   @voter.vote(Link { source: @anchor, target })
@@ -159,7 +203,13 @@ pub fn Node.vote(edit self, round: Size) -> Vote? {
 
 // The end of the longest branch from the anchor, leaving out checkpoints from future rounds.
 fn Node.tip(self, round: Size) -> CheckpointId {
-  claim descends(@record.tree, result, @head)
+  claim descends(@record.tree, result, @head) and descends(@record.tree, result, @anchor)
+  claim result == @anchor or result.height <= round
+  claim every id, _ in @record.tree.checkpoints {
+    if id.height <= round and descends(@record.tree, id, @anchor) {
+      id.height < result.height or (id.height == result.height and result.digest <= id.digest)
+    }
+  }
 
   for height in reverse @anchor.height..=round {
     id = @record.tree.descendant_at(@anchor, height) else continue

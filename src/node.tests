@@ -52,6 +52,14 @@ test "an office proposes only what's missing, and votes once in a round" {
   expect node.vote(3) is none
 }
 
+test "an office extends the longest branch, and votes only at the round's height" {
+  (short, long) = (branch(genesis, 1, proposer: 1), branch(genesis, 2, proposer: 2))
+  var node = first_office()
+  node.hear(short + long)
+  expect node.propose(3).map(checkpoint => checkpoint.parent) == [long[1].id]
+  expect node.vote(1)?.link.target.height == 1
+}
+
 test "an office leaves a longer branch for a justified one, and takes its transfers along" {
   var node = first_office()
   node.receive(:transfer(sale(1, "ada", "bo")))

@@ -104,6 +104,8 @@ pub fn Record.add_checkpoint(edit self, take checkpoint: Checkpoint) -> List<Lin
 
 // Returns the links that now justify their targets, and didn't before.
 pub fn Record.add_vote(edit self, vote: Vote) -> List<Link> {
+  claim @tally.roster == old @tally.roster
+
   // A member's vote is kept, and no other vote is added or lost.
   claim if vote.office < @tally.roster.offices.size { @tally.votes.has((vote.office, vote.link)) }
   claim every key: (OfficeId, Link) {

@@ -1,4 +1,5 @@
 // Keeps an honest office's key, and refuses to sign anything that could be held against it.
+import ./offices { OfficeId }
 import ./votes { Link, SigningKey, Vote, clash }
 
 // A voter only has to remember the heights of its latest vote. No link has a target at height 0, so
@@ -17,9 +18,13 @@ pub type Voter {
     link.source.height <= @source_height and link.target.height <= @target_height
   }
 
+pub spec fn Voter.office(self) -> OfficeId { @key.office }
+
 pub fn Voter.new(take key: SigningKey) -> Voter { Voter { key } }
 
 pub fn Voter.vote(edit self, link: Link) -> Vote? {
+  claim @office() == (old self).office()
+
   // It signs any link that ends above its latest vote, and doesn't start below it.
   claim (result is not none)
     == (link.target.height > old @target_height and link.source.height >= old @source_height)
