@@ -11,16 +11,24 @@ pub data Delivery<T> { to: OfficeId, message: T }
 // A message that hasn't reached every office yet.
 data Rumor<T> { message: T, reached: Set<OfficeId> }
 
-pub type Network<T> {
+pub type Network<T: Equal> {
   rng: random.Rng,
   sides: List<Side>,
   loss: Percent = 0,
   arriving: List<Delivery<T>> = [],
   lost: List<Rumor<T>> = [],
   blocked: List<Rumor<T>> = [],
+  pub readonly sent: ProofOnly<List<T>> = proof_only([]),
 }
+  // It only carries messages that were sent, and never makes one up or alters one.
+  claim every delivery in @arriving { @sent.has(delivery.message) }
+  claim every rumor in @lost { @sent.has(rumor.message) }
+  claim every rumor in @blocked { @sent.has(rumor.message) }
+  claim every method except [send] { identical(@sent, old @sent) }
 
-pub fn Network.new<T>(take members: Side, seed: Int) -> Network<T> {
+pub fn Network.new<T: Equal>(take members: Side, seed: Int) -> Network<T> {
+  claim result.sent.is_empty()
+
   Network { rng: random.new(seed), sides: [members] }
 }
 
@@ -36,24 +44,31 @@ pub fn Network.partition(edit self, take sides: List<Side>) {
 }
 
 // The sender gets its own message too, and that copy is never lost.
-pub fn Network.send<T: Copy>(edit self, from: OfficeId, take message: T) {
+pub fn Network.send<T: Copy + Equal>(edit self, from: OfficeId, take message: T) {
+  claim @sent == old @sent + [old message]
+
+  @sent = proof_only(@sent + [message])
   @arriving.push(Delivery { to: from, message })
   @spread(Rumor { message, reached: Set.of([from]) })
 }
 
 // Tries again to send what was lost, or was stopped by an earlier partition.
-pub fn Network.retry<T: Copy>(edit self) {
+pub fn Network.retry<T: Copy + Equal>(edit self) {
   for rumor in take replace(edit @lost, []) { @spread(rumor) }
 }
 
 // Removes and returns the copies that are on their way, in a random order.
 pub fn Network.deliver(edit self) -> List<Delivery<T>> {
+  claim every delivery in result { @sent.has(delivery.message) }
+
   var deliveries = replace(edit @arriving, [])
   @rng.shuffle(edit deliveries)
   deliveries
 }
 
-fn Network.spread<T: Copy>(edit self, take rumor: Rumor<T>) {
+fn Network.spread<T: Copy + Equal>(edit self, take rumor: Rumor<T>) {
+  proved require @sent.has(rumor.message)
+
   var was_lost = false, was_blocked = false
   for side in @sides {
     if not side.any(office => rumor.reached.has(office)) {
