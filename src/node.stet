@@ -74,6 +74,8 @@ spec fn is_anchor_highest(
 
 pub fn Node.new(take roster: Roster, take key: SigningKey) -> Node {
   require roster.total > 0
+  claim result.office == old key.office and result.record.tally.roster == old roster
+  claim result.record.tally.votes.is_empty()
 
   Node { office: key.office, record: Record(roster), voter: Voter(key) }
 }
@@ -84,11 +86,13 @@ pub fn Node.receive(edit self, message: Message) {
 
   // Its record keeps each checkpoint and each member's vote, and gains no other vote.
   claim if message is :checkpoint(checkpoint) { @record.tree.checkpoints.has(checkpoint.id) }
-  claim every office in 0..@record.tally.roster.offices.size {
-    every link: Link {
-      @record.tally.votes.has((office, link))
-        == ((old @record).tally.votes.has((office, link)) or is_vote(message, office, link))
-    }
+  claim if message is :vote(vote) and vote.office < @record.tally.roster.offices.size {
+    @record.tally.votes.has((vote.office, vote.link))
+  }
+
+  claim every key, _ in (old @record).tally.votes { @record.tally.votes.has(key) }
+  claim every key, _ in @record.tally.votes {
+    (old @record).tally.votes.has(key) or is_vote(message, key.0, key.1)
   }
 
   links = match message {

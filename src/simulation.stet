@@ -1,22 +1,57 @@
 // Plays a scenario: runs a node for each honest office, and acts for the colluders.
-import ./network { Network, Side }
-import ./node { Message, Node }
-import ./offices { OfficeId }
+import ./network { Delivery, Network, Side }
+import ./node { Message, Node, is_vote }
+import ./offices { OfficeId, Roster }
 import ./scenario { Scenario }
 import ./votes { Link, SigningKey }
 
 // Each key is either inside an honest office's node or in `colluder_keys`, and can't be copied. So
 // nothing here can vote in an honest office's name.
 pub type Simulation {
+  pub readonly roster: Roster,
   pub readonly nodes: Map<OfficeId, Node>,
   pub readonly round: Size = 0,
   colluder_keys: Map<OfficeId, SigningKey>,
   sides: List<Side>,
   network: Network<Message>,
 }
+  claim every office, node in @nodes {
+    node.office == office and node.record.tally.roster == @roster
+  }
+  claim every _, key in @colluder_keys { not @nodes.has(key.office) }
+  // Every vote in a record was sent, and one that was sent in an honest office's name is its own.
+  claim every _, node in @nodes {
+    every key, _ in node.record.tally.votes { was_sent(@network.sent, key.0, key.1) }
+  }
+  claim every message in @network.sent { is_genuine(@nodes, message) }
+  claim every method {
+    @roster == old @roster
+      and every office: OfficeId { @nodes.has(office) == (old @nodes).has(office) }
+  }
+
+spec fn was_sent(sent: [Message], office: OfficeId, link: Link) -> Bool {
+  any message in sent { is_vote(message, office, link) }
+}
+
+spec fn is_genuine(nodes: Map<OfficeId, Node>, message: Message) -> Bool {
+  if message is :vote(vote) and nodes.get(vote.office) is some(node) {
+    node.signed().has(vote.link)
+  } else {
+    true
+  }
+}
+
+// It has the scenario's roster, and a node for each of its honest offices and no others.
+pub spec fn Simulation.is_of(self, scenario: Scenario) -> Bool {
+  @roster == scenario.roster and every office: OfficeId {
+    @nodes.has(office) == (office < @roster.offices.size and not scenario.colluders.has(office))
+  }
+}
 
 // The same scenario and seed always give the same run.
 pub fn play(scenario: Scenario, seed: Int, after_round: fn(Simulation)) -> Simulation {
+  claim result.is_of(scenario)
+
   var simulation = Simulation(scenario, seed)
   for step in scenario.steps {
     match step {
@@ -39,8 +74,16 @@ pub fn play(scenario: Scenario, seed: Int, after_round: fn(Simulation)) -> Simul
 }
 
 fn Simulation.new(scenario: Scenario, seed: Int) -> Simulation {
+  claim result.is_of(scenario)
+
   var nodes = Map<OfficeId, Node>(), colluder_keys = Map<OfficeId, SigningKey>()
-  for key in take votes.issue_keys(scenario.roster.offices.size) {
+  for at, key in take votes.issue_keys(scenario.roster.offices.size) {
+    invariant every id: OfficeId {
+      nodes.has(id) == (id < at and not scenario.colluders.has(id))
+    }
+
+    invariant every _, held in colluder_keys { scenario.colluders.has(held.office) }
+
     office = key.office
     if scenario.colluders.has(office) {
       colluder_keys[office] = key
@@ -50,7 +93,13 @@ fn Simulation.new(scenario: Scenario, seed: Int) -> Simulation {
   }
 
   network = Network<Message>.new(scenario.honest_offices(), seed)
-  Simulation { nodes, colluder_keys, sides: [scenario.everyone()], network }
+  Simulation {
+    roster: scenario.roster,
+    nodes,
+    colluder_keys,
+    sides: [scenario.everyone()],
+    network,
+  }
 }
 
 fn Simulation.play_round(edit self) {
@@ -90,5 +139,12 @@ fn Simulation.vote(edit self, side: Side) {
 }
 
 fn Simulation.deliver(edit self) {
-  for delivery in @network.deliver() { @nodes[delivery.to].receive(delivery.message) }
+  for delivery in @network.deliver() { @hand_over(delivery) }
+}
+
+fn Simulation.hand_over(edit self, delivery: Delivery<Message>) {
+  proved require @network.sent.has(delivery.message)
+  claim identical(@network.sent, old @network.sent)
+
+  @nodes[delivery.to].receive(delivery.message)
 }

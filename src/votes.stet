@@ -12,6 +12,8 @@ pub unique type SigningKey { pub readonly office: OfficeId }
 
 // Returns one key for each of this many offices, in order.
 pub fn issue_keys(count: Size) -> List<SigningKey> {
+  claim result.size == count and every at, key in result { key.office == at }
+
   List.filled_by(count, office => SigningKey { office })
 }
 
