@@ -8,7 +8,7 @@ import ./offices { OfficeId, Roster, weight_of }
 import ./record { Record, is_final, justified_is_rooted }
 import ./safety
 import ./voter { Voter }
-import ./votes { Link }
+import ./votes { Link, clash }
 
 // A checkpoint, and the position of a record in which it's final.
 pub data Finality { id: CheckpointId, record: Size }
@@ -64,6 +64,13 @@ pub fn examine(roster: Roster, records: [Record]) -> Audit {
     accusation.first.office == office
       and is_recorded(records, office, accusation.first.link)
       and is_recorded(records, office, accusation.second.link)
+  }
+
+  // Nobody whose recorded votes break a rule is let off.
+  claim every office: OfficeId, a: Link, b: Link {
+    if is_recorded(records, office, a) and is_recorded(records, office, b) and clash(a, b) {
+      result.accusations.has(office)
+    }
   }
 
   // A conflict that it reports is a real one, and it reports the lowest whenever there are any.

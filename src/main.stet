@@ -4,7 +4,6 @@
 import cli
 import io
 import system
-import ./audit
 import ./report
 import ./scenario { Scenario }
 import ./simulation
@@ -39,8 +38,7 @@ fn main() -> u8 {
 
   if options.trace and played.round > 0 { Console.print("") }
 
-  // The colluders hand in no records, so all the evidence is what honest offices received.
-  findings = audit.examine(plan.roster, played.nodes.map((_, node) => node.record))
+  findings = played.audit()
   Console.print(report.render(plan, played, findings).trim_suffix("\n"))
   if findings.conflict is none { 0 } else { 1 }
 }

@@ -152,8 +152,7 @@ test "a damaged scenario is played or refused, and never crashes" (position: u16
   if byte is some(new) { input[at] = new } else { input.truncate(at) }
   plan = scenario.parse(input.utf8_lossy()) catch _ { return }
   played = simulation.play(plan, 1, _ => {})
-  findings = audit.examine(plan.roster, played.nodes.map((_, node) => node.record))
-  expect report.render(plan, played, findings).starts_with("Final titles")
+  expect report.render(plan, played, played.audit()).starts_with("Final titles")
 }
 
 // The model below works out what the command should print from the honest offices' records. It

@@ -1,9 +1,14 @@
 // Plays a scenario: runs a node for each honest office, and acts for the colluders.
+part proofs/simulation
+
+import ./audit { Audit, Finality, is_conflict, is_recorded }
+import ./chain { CheckpointId, descends }
 import ./network { Delivery, Network, Side }
 import ./node { Message, Node, is_vote }
-import ./offices { OfficeId, Roster }
+import ./offices { OfficeId, Roster, weight_of }
+import ./record { Record, is_final }
 import ./scenario { Scenario }
-import ./votes { Link, SigningKey }
+import ./votes { Link, SigningKey, clash }
 
 // Each key is either inside an honest office's node or in `colluder_keys`, and can't be copied. So
 // nothing here can vote in an honest office's name.
@@ -71,6 +76,64 @@ pub fn play(scenario: Scenario, seed: Int, after_round: fn(Simulation)) -> Simul
   }
 
   simulation
+}
+
+// Two checkpoints are each final at some honest office, and the higher isn't built on the lower.
+pub spec fn Simulation.has_conflict(self) -> Bool {
+  any _, ours in @nodes {
+    any _, theirs in @nodes {
+      any low: CheckpointId, high: CheckpointId {
+        is_final(ours.record.standing, low)
+          and is_final(theirs.record.standing, high)
+          and low.height <= high.height
+          and not descends(theirs.record.tree, high, low)
+      }
+    }
+  }
+}
+
+// No two honest offices have different parents for one hash.
+pub spec fn Simulation.has_no_collision(self) -> Bool {
+  every _, ours in @nodes {
+    every _, theirs in @nodes { chain.agree(ours.record.tree, theirs.record.tree) }
+  }
+}
+
+// Some honest office has received this vote.
+pub spec fn Simulation.has_heard(self, office: OfficeId, link: Link) -> Bool {
+  any _, node in @nodes { node.record.tally.votes.has((office, link)) }
+}
+
+// The colluders hand in no records, so all the evidence is what honest offices received.
+pub fn Simulation.audit(self) -> Audit {
+  // An honest office is never accused.
+  claim every office, _ in result.accusations { not @nodes.has(office) }
+
+  // Every accusation shows two votes that were really sent in that office's name.
+  claim every office, accusation in result.accusations {
+    accusation.first.office == office
+      and was_sent(@network.sent, office, accusation.first.link)
+      and was_sent(@network.sent, office, accusation.second.link)
+  }
+
+  // An office is accused if any honest offices have heard votes of its that break a rule.
+  claim every office: OfficeId, a: Link, b: Link {
+    if @has_heard(office, a) and @has_heard(office, b) and clash(a, b) {
+      result.accusations.has(office)
+    }
+  }
+
+  // A conflict names a third of the weight, and is reported exactly when there is one.
+  claim result.accused_weight == weight_of(@roster, office => result.accusations.has(office))
+  claim if @has_conflict() { 3 * result.accused_weight >= @roster.total }
+  claim if result.conflict is not none { @has_conflict() }
+  claim if @has_conflict() and @has_no_collision() { result.conflict is not none }
+
+  records = @nodes.map((_, node) => node.record)
+  findings = audit.examine(@roster, records)
+  proof no_honest_offense(self, records)
+  proof conflict_is_in_records(self, records)
+  findings
 }
 
 fn Simulation.new(scenario: Scenario, seed: Int) -> Simulation {

@@ -1,4 +1,3 @@
-import ./audit { Audit }
 import ./chain { genesis }
 import ./helpers { random_scenario }
 
@@ -7,7 +6,7 @@ data Ending { scenario: Scenario, simulation: Simulation, audit: Audit }
 fn ending_of(text: Str, seed: Int = 1) -> Ending {
   plan = scenario.parse(text)
   simulation = play(plan, seed, _ => {})
-  found = audit.examine(plan.roster, simulation.nodes.map((_, node) => node.record))
+  found = simulation.audit()
   Ending { scenario: plan, simulation, audit: found }
 }
 
