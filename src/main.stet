@@ -27,6 +27,20 @@ fn read_scenario(file: cli.File?) -> Scenario {
 
 // Exits with 1 if finality conflicts, and with 2 if the scenario or an option is wrong.
 fn main() -> u8 {
+  // The exit code says whether finality conflicts in the run that was played.
+  claim if result == 1 { simulation.play returned _ }
+  claim every simulation.play(_, _, _) returned run {
+    (result == 1 and run.has_conflict())
+      or (result == 0 and not (run.has_conflict() and run.has_no_collision()))
+  }
+
+  // The audit that's put into words is that run's, and accuses none of the scenario's honest
+  // offices.
+  claim before report.render(shown_plan, _, shown) {
+    (last simulation.Simulation.audit returned found and identical(found, shown))
+      and every office, _ in shown.accusations { shown_plan.colluders.has(office) }
+  }
+
   options = cli.read<Options>("finality") catch e { return cli.report(e) }
   plan = read_scenario(options.file) catch e {
     return io.report(2, "finality: {system.unquoted_line(e.message)}")

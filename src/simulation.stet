@@ -107,7 +107,9 @@ pub spec fn Simulation.has_heard(self, office: OfficeId, link: Link) -> Bool {
 // The colluders hand in no records, so all the evidence is what honest offices received.
 pub fn Simulation.audit(self) -> Audit {
   // An honest office is never accused.
-  claim every office, _ in result.accusations { not @nodes.has(office) }
+  claim every office, _ in result.accusations {
+    office < @roster.offices.size and not @nodes.has(office)
+  }
 
   // Every accusation shows two votes that were really sent in that office's name.
   claim every office, accusation in result.accusations {
