@@ -26,6 +26,25 @@ test "when everything is lost, only the sender hears a message" {
   expect network.recipients() == [1]
 }
 
+test "copies are lost about as often as was asked" {
+  loss: Percent = each(10, 50, 90)
+  var network = Network<Text>.new(List.filled_by(10_001, office => office), seed: 1)
+  network.set_loss(loss)
+  network.send(0, "news")
+  lost = 10_001 - network.recipients().size
+  expect (lost - 100 * loss).abs() <= 200  // That's at least four standard deviations.
+}
+
+fn order_of_arrival(seed: Int) -> List<OfficeId> {
+  var network = Network<Text>.new(List.filled_by(20, office => office), seed)
+  network.send(0, "news")
+  network.deliver().map(delivery => delivery.to)
+}
+
+test "the seed decides the order in which copies arrive" {
+  expect order_of_arrival(1) == order_of_arrival(1) and order_of_arrival(1) != order_of_arrival(2)
+}
+
 type Member = Int where 0 <= it <= 3
 type Event = send(Member) | split(Member) | loss(Percent) | retry
 

@@ -20,6 +20,8 @@ pub fn Pool.settle(edit self, transfers: [Transfer]) {
 // Returns the waiting transfers that aren't among `included`, in the order that they were lodged.
 // So a transfer on a branch that was given up goes into a new batch.
 pub fn Pool.next_batch(self, included: [Transfer]) -> List<Transfer> {
+  claim every at in 1..result.size { result[at - 1].number <= result[at].number }
+
   numbers = Set.of(included.map(transfer => transfer.number))
   @waiting.values()
     .filter(transfer => not numbers.has(transfer.number))

@@ -1,5 +1,6 @@
 import ./chain { genesis }
 import ./helpers { random_scenario }
+import ./titles { Transfer }
 
 data Ending { scenario: Scenario, simulation: Simulation, audit: Audit }
 
@@ -62,6 +63,19 @@ test "a colluder that has broken no rule isn't accused" {
   expect ending.final_heights() == [3] and ending.audit.accusations.is_empty()
 }
 
+test "nothing is final while every message is lost, and all is once they get through" {
+  setup = "office a 1\noffice b 1\nparcel mill ada\nloss 100\ntransfer mill from ada to bo at a\n"
+  expect ending_of("{setup}rounds 20").final_heights() == [0, 0]
+  expect ending_of("{setup}rounds 20\nloss 0\nrounds 2").owners() == ["bo", "bo"]
+}
+
+test "honest offices take turns to propose, and a colluder never does" {
+  tree = ending_of(
+    "office a 1\ncolluder x 1\noffice b 1\noffice c 1\nrounds 5"
+  ).simulation.nodes[0].record.tree
+  expect tree.checkpoints.map((_, checkpoint) => checkpoint.proposer) == [0, 2, 3, 0, 2]
+}
+
 fn Ending.colluding_weight(self) -> Int {
   @scenario.colluders.keys().sum(office => @scenario.roster.offices[office].weight)
 }
@@ -82,6 +96,23 @@ test "in any run, only colluders are accused, and a conflict names a third" (see
       }
     }
   }
+}
+
+test "in any run, no office takes back a transfer that it has treated as final" (seed: Int) {
+  plan = scenario.parse(random_scenario(seed) + "\nheal\nloss 0\nrounds 2")
+  var settled = Map<OfficeId, List<Transfer>>()
+  _ = play(
+    plan,
+    seed,
+    so_far => for office, node in so_far.nodes {
+      history = node.record.tree.transfers_between(genesis, node.head)
+      if settled.get(office) is some(earlier) {
+        expect history.first_items(earlier.size) == earlier
+      }
+
+      settled[office] = history
+    },
+  )
 }
 
 test "with under a third colluding, a healed network decides every transfer once" (seed: Int) {
