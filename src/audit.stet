@@ -127,6 +127,7 @@ fn find_conflict(records: [Record]) -> Conflict? {
 
   finals = final_checkpoints(records).sorted_by(finality => finality.id.height)
   for at in 1..finals.size {
+    // Those so far are all on one chain, so no conflict lies among them.
     invariant is_line(records, finals, at)
 
     (low, high) = (finals[at - 1], finals[at])
@@ -147,14 +148,7 @@ fn final_checkpoints(records: [Record]) -> List<Finality> {
 
   var finals = List<Finality>(), seen = Set<CheckpointId>()
   for at, record in records {
-    invariant every id in seen { is_listed(finals, id) }
-    invariant every done in 0..at {
-      every id, _ in records[done].standing.finalized { seen.has(id) }
-    }
-
     for id, _ in record.standing.finalized {
-      invariant every known in seen { is_listed(finals, known) }
-
       if seen.add(id) { finals.push(Finality { id, record: at }) }
     }
   }

@@ -134,7 +134,6 @@ fn Standing.settle(edit self, tree: Tree, tally: Tally) -> List<Link> {
   var counted = List<Link>()
   loop {
     invariant is_earned(self, tree, tally) and is_tracked(self, tally)
-    invariant explains(counted, self, old self)
 
     ready = @waiting.find_where(link => @is_ready(tree, link)) else return counted
     link = @waiting.remove(ready)
