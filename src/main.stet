@@ -27,7 +27,8 @@ fn read_scenario(file: cli.File?) -> Scenario {
 
 // Exits with 1 if finality conflicts, and with 2 if the scenario or an option is wrong.
 fn main() -> u8 {
-  // The exit code says whether finality conflicts in the run that was played.
+  // The exit code says whether finality conflicts in the one run that was played.
+  claim simulation.play.calls.size <= 1
   claim if result == 1 { simulation.play returned _ }
   claim every simulation.play(_, _, _) returned run {
     (result == 1 and run.has_conflict())

@@ -131,6 +131,11 @@ pub fn Simulation.audit(self) -> Audit {
   claim if result.conflict is not none { @has_conflict() }
   claim if @has_conflict() and @has_no_collision() { result.conflict is not none }
 
+  // The conflict that it reports is a real one, and the lowest, among all the honest offices.
+  spec all_records = @nodes.entry_list().map(entry => entry.value.record)
+  claim if result.conflict is some(found) { is_conflict(all_records, found.low, found.high) }
+  claim if @has_no_collision() { audit.misses_no_conflict(all_records, result.conflict) }
+
   records = @nodes.map((_, node) => node.record)
   findings = audit.examine(@roster, records)
   proof no_honest_offense(self, records)
