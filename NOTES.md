@@ -6,6 +6,9 @@
   its name. Printed evidence therefore can't be verified by an outsider.
 - **After a conflict.** The spec doesn't say which history wins, or what an offense costs. Here each
   office keeps the history that it first saw become final, and an accused office keeps its weight.
+- **Which conflict to show.** If 1a and 2a are final, and so is 4b on another branch from the
+  genesis, 2a and 4b are printed. 1a conflicts with 4b too, and would show better how much was
+  rewritten.
 
 ## Rules that must always hold
 1. An honest office is never accused.

@@ -53,29 +53,53 @@ Every office keeps every vote, so memory grows with the rounds times the square 
 offices take about 2 s and 0.6 GB for 10,000 rounds, and a hundred take 6 s and 2.2 GB for 500.
 
 ## What's proved
-These hold for any weights, and for any checkpoints and votes in any order.
-- **A conflict names a third.** If two checkpoints are final, in one record or in two, and the higher
-  isn't built on the lower, the audit accuses offices with at least a third of the weight
-  (src/audit.stet, with the argument in src/safety.stet). A conflict that it reports is a real one.
-- **Evidence is real.** Each accusation has two votes by the accused office, which are in the records
-  and are the offense that it names (src/evidence.stet).
-- **An honest office is never accused,** provided that nobody else can vote in its name: its voter
-  never signs two votes that are an offense (src/voter.stet).
-- **A record justifies and finalizes exactly what the rules say,** counting each office once for a
-  link (src/record.stet, src/tally.stet).
-- **An office's titles come only from a final checkpoint's batch and those before it,** and that
-  history only ever grows at the end (src/node.stet).
-- **A transfer changes a title exactly when the seller is the owner** and the transfer hasn't been
+These hold for any weights, and for any checkpoints and votes in any order. Those about a run hold
+for any scenario and seed. They're about calls that return, so they don't rule out a panic or
+running out of memory.
+
+**The audit of a run,** which is the one that the command hands to its report (`Simulation.audit`
+in src/simulation.stet, resting on src/audit.stet):
+- **An honest office is never accused.** Every vote that's recorded in its name was sent, every one
+  that's sent in its name was signed by its voter, and a voter never signs two that are an offense.
+- **Evidence is real.** Each accusation has two votes that were sent in the accused office's name,
+  and are the offense that it names. An office is accused whenever honest offices hold two such
+  votes between them.
+- **A conflict names a third.** If two checkpoints are final, at one honest office or at two, and
+  the higher isn't built on the lower, the accused hold at least a third of the weight (the argument
+  is in src/safety.stet).
+- **A conflict is reported exactly when there is one,** and the exit code is then 1, and otherwise 0
+  (src/main.stet). No conflict in the audited records has its higher checkpoint below the one that's
+  reported. That none is missed, and that none is lower, suppose that SHA-256 has no collision among
+  the run's checkpoints. Nothing else here does.
+
+**An office** (src/node.stet):
+- **Its record keeps the checkpoints and members' votes that it's given, and justifies and finalizes
+  exactly what the rules say,** counting each office once for a link (src/record.stet,
+  src/tally.stet).
+- **Its history ends at a final checkpoint, only ever grows at the end, and never lags:** nothing
+  that's final in its record is built on that end.
+- **Its titles are what you get from every transfer of that history, in order,** and from no others.
+  A transfer changes a title exactly when the seller is the owner and the transfer hasn't been
   decided before (src/titles.stet).
+- **It only votes from the highest justified checkpoint that extends its history,** for a descendant
+  at the round's height. Its search for a branch from there finds the longest, up to that round, and
+  the lowest hash in a tie (src/chain.stet).
 
 Signatures are simulated. The compiler checks that only an office's key can make its votes, that a
-key can't be copied, and that only src/simulation.stet issues keys. That it issues them once isn't
-proved.
+key can't be copied, and that only src/simulation.stet issues keys. For a colluder, that's all that
+ties a vote in its name to it.
 
 ## What's only tested
-- That the audit prints a conflict whenever there is one. The accusations don't depend on that.
-- That offices make progress: with under a third colluding, two rounds on a healed network with no
-  loss decide every transfer. This is tried on random scenarios, as are the first three rules above
-  from end to end.
-- That a history's transfers are all applied, and in order.
-- The choice of branch, the network, reading scenarios and the printed report.
+- The printed text: that the report shows the titles, the conflict and the evidence that it's given.
+  On random scenarios, the command's owners, conflict, evidence and exit code are compared with a
+  plain model's.
+- That offices propose and vote at all, and so make progress: with under a third colluding, two
+  rounds on a healed network with no loss decide every transfer. This is tried on random scenarios.
+- That a run never swaps an office for one with another history.
+- That proposals and votes go to the branch that the search finds, which transfers go into a batch,
+  and whose turn it is. Also the choice between justified checkpoints at one height, and which lower
+  checkpoint is shown with a conflict.
+- That a checkpoint's hash covers its parent and its batch.
+- That the network delivers, loses and holds back messages as the scenario says, and what the
+  colluders do. Only that it never makes up or alters a message is proved.
+- Reading scenarios, including which offices they make colluders.
