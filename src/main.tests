@@ -96,6 +96,25 @@ test "a conflict is reported wherever the office on its other branch is listed" 
   })
 }
 
+// a, b and x all vote for the second link on their side, but a and b lose each other's votes.
+test "a conflict is reported when only the combined records show it" with scenarios {
+  input = """
+    office a 1
+    office b 1
+    office c 2
+    colluder x 2
+    partition a b x | c x
+    rounds 1
+    loss 50
+    rounds 1
+    """
+  with_tool(() => {
+    ran = run_command("--seed 3", input)
+    expect ran.stdout.starts_with("Final titles at a, b (checkpoint 0:00000000)\n")
+    expect ran.exit_code == 1 and ran.stdout.contains("\nCONFLICT: 1:")
+  })
+}
+
 test "a trace shows each side's progress before the report" with scenarios {
   rounds = """
     round 1: justified 1:bb6b31f4, final 0:00000000 at north | justified 0:00000000, final 0:00000000 at south
