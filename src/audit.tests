@@ -1,6 +1,7 @@
 import random
 import ./chain { Checkpoint, genesis }
 import ./helpers { branch, free_for_all, model_breaks_a_rule, record_of, roster_of, votes_for }
+import ./model
 
 // A record of three equal offices, in which these voters have made `id` final by way of `child`.
 fn finalizing(
@@ -98,4 +99,24 @@ test "the audit finds every conflict and every offender that trying all pairs do
     is_guilty = cast.any(a => a.office == office and cast.any(b => model_breaks_a_rule(a, b)))
     expect audit.accusations.has(office) == is_guilty
   }
+}
+
+test "the conflict doesn't depend on which record holds each vote and checkpoint" {
+  var conflicts = 0
+  for seed in 0..500 {
+    var rng = random.new(seed)
+    world = free_for_all(edit rng)
+    var records = List.filled(rng.between(1, 4), Record(roster_of(world.weights)))
+    for checkpoint in world.checkpoints {
+      _ = records[rng.below(records.size)].add_checkpoint(checkpoint)
+    }
+
+    for vote in world.cast { _ = records[rng.below(records.size)].add_vote(vote) }
+
+    lowest = model.conflicts(world).map(((_, high)) => high.height).min()
+    expect examine(roster_of(world.weights), records).conflict?.high.id.height == lowest
+    if lowest is not none { conflicts += 1 }
+  }
+
+  expect conflicts >= 10
 }

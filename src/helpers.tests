@@ -54,10 +54,10 @@ pub fn record_of(weights: [Weight], checkpoints: [Checkpoint], cast: [Vote]) -> 
   record
 }
 
-// A small branching chain, and votes that follow no rule.
-pub data FreeForAll { weights: List<Weight>, checkpoints: List<Checkpoint>, cast: List<Vote> }
+pub data World { weights: List<Weight>, checkpoints: List<Checkpoint>, cast: List<Vote> }
 
-pub fn free_for_all(edit rng: random.Rng) -> FreeForAll {
+// A small branching chain, and votes that follow no rule.
+pub fn free_for_all(edit rng: random.Rng) -> World {
   weights = List<Weight>.filled_by(rng.between(1, 5), _ => rng.between(1, 4))
   var ids: List<CheckpointId> = [chain.genesis]
   var checkpoints = List<Checkpoint>(), cast = List<Vote>()
@@ -78,7 +78,7 @@ pub fn free_for_all(edit rng: random.Rng) -> FreeForAll {
     checkpoints.push(checkpoint)
   }
 
-  FreeForAll { weights, checkpoints, cast }
+  World { weights, checkpoints, cast }
 }
 
 // A sale of the parcel "mill".
@@ -117,6 +117,21 @@ pub fn random_scenario(seed: Int) -> Text {
     lines.push("rounds {rng.below(5)}")
   }
 
+  lines.join("\n")
+}
+
+// Two sides that each need every vote, the colluder's too, and then start to lose messages. The run
+// may end with the votes that make a checkpoint final spread over several offices.
+pub fn close_scenario(seed: Int) -> Text {
+  var rng = random.new(seed)
+  size = rng.between(2, 3)
+  var lines: List<Text> = ["parcel mill p0", "colluder x {size}", "office south {size}"]
+  north = List.filled_by(size, office => "n{office}")
+  lines += north.map(name => "office {name} 1")
+  rng.shuffle(edit lines)
+  lines.push("partition {north.join(" ")} x | south x")
+  lines.push("transfer mill from p0 to p1 at n0\ntransfer mill from p0 to p2 at south")
+  lines.push("rounds {rng.below(2)}\nloss {rng.between(20, 60)}\nrounds {rng.between(1, 2)}")
   lines.join("\n")
 }
 

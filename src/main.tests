@@ -1,7 +1,8 @@
 // These tests run the real main on a simulated machine.
 import server/scenarios { CommandResult, run_command }
 import ./chain { Checkpoint, CheckpointId, genesis }
-import ./helpers { model_breaks_a_rule, random_scenario }
+import ./helpers { World, close_scenario, model_breaks_a_rule, random_scenario }
+import ./model
 import ./offices { OfficeId, Roster }
 import ./record { Record }
 import ./votes { Vote }
@@ -196,20 +197,14 @@ fn model_owner(held: Holding) -> Text {
   owner
 }
 
-// Each pair of final checkpoints on different branches, with the lower one first.
-fn model_conflicts(holdings: [Holding]) -> List<(CheckpointId, CheckpointId)> {
-  finals = Set.of(holdings.flat_map(held => held.record.standing.finalized.keys()))
-  var conflicts = List<(CheckpointId, CheckpointId)>()
-  for held in holdings {
-    for high, _ in held.record.standing.finalized {
-      history = [genesis] + model_history(held, high).map(checkpoint => checkpoint.id)
-      for low in finals {
-        if low.height <= high.height and not history.has(low) { conflicts.push((low, high)) }
-      }
-    }
+// All that the honest offices have received between them.
+fn model_world(roster: Roster, holdings: [Holding]) -> World {
+  checkpoints = holdings.flat_map(held => held.record.tree.checkpoints.values())
+  World {
+    weights: roster.offices.map(office => office.weight),
+    checkpoints: Set.of(checkpoints).keys(),
+    cast: Set.of(holdings.flat_map(held => held.record.tally.votes.values())).keys(),
   }
-
-  conflicts
 }
 
 // Each way to charge the office that cast these votes, and show two of them.
@@ -246,8 +241,8 @@ fn expect_titles(sections: [Text], roster: Roster, holdings: [Holding]) {
   }
 }
 
-fn expect_conflict(section: Str, exit_code: Int, holdings: [Holding]) {
-  conflicts = model_conflicts(holdings)
+fn expect_conflict(section: Str, exit_code: Int, world: World) {
+  conflicts = model.conflicts(world)
   lowest = conflicts.map(((_, high)) => high.height).min() else {
     expect exit_code == 0 and section == "No final checkpoints conflict."
     return
@@ -260,8 +255,7 @@ fn expect_conflict(section: Str, exit_code: Int, holdings: [Holding]) {
   })
 }
 
-fn expect_evidence(section: Str, plan: Scenario, holdings: [Holding]) {
-  recorded = Set.of(holdings.flat_map(held => held.record.tally.votes.values())).keys()
+fn expect_evidence(section: Str, plan: Scenario, recorded: [Vote]) {
   var accused = 0, weight = 0
   for id, office in plan.roster.offices {
     charges = model_charges(recorded.filter(vote => vote.office == id))
@@ -283,24 +277,28 @@ fn expect_evidence(section: Str, plan: Scenario, holdings: [Holding]) {
   }
 }
 
-fn expect_model_report(seed: Int) {
-  input = random_scenario(seed)
+fn expect_model_report(input: Str, seed: Int) {
   plan = scenario.parse(input)
   played = simulation.play(plan, seed, _ => {})
   holdings =
     played.nodes.map((office, node) => Holding { office, head: node.head, record: node.record })
+  world = model_world(plan.roster, holdings)
   ran = run_command("--seed={seed}", input)
   sections: List<Text> = ran.stdout.split_text("\n\n").map(section => "{section}")
   expect_titles(sections[..sections.size - 2], plan.roster, holdings)
-  expect_conflict(sections[sections.size - 2], ran.exit_code, holdings)
-  expect_evidence(sections[sections.size - 1], plan, holdings)
+  expect_conflict(sections[sections.size - 2], ran.exit_code, world)
+  expect_evidence(sections[sections.size - 1], plan, world.cast)
 }
 
 test "the command prints what the model does, for any scenario" (seed: Int) with scenarios {
-  with_tool(() => expect_model_report(seed))
+  with_tool(() => expect_model_report(random_scenario(seed), seed))
 }
 
 // simulation.tests shows that these seeds reach conflicts, and offenses of both kinds.
 test "the command prints what the model does, for scenarios that are known to vary" with scenarios {
-  with_tool(() => for seed in 0..300 { expect_model_report(seed) })
+  with_tool(() => for seed in 0..300 { expect_model_report(random_scenario(seed), seed) })
+}
+
+test "the command prints what the model does, when the last votes are lost" with scenarios {
+  with_tool(() => for seed in 0..300 { expect_model_report(close_scenario(seed), seed) })
 }

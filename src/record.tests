@@ -1,5 +1,6 @@
 import random
-import ./helpers { FreeForAll, branch, free_for_all, record_of, roster_of, votes_for }
+import ./helpers { branch, free_for_all, record_of, roster_of, votes_for }
+import ./model
 
 test "a checkpoint is final once its direct child is justified from it" {
   line = branch(genesis, 2)
@@ -33,36 +34,6 @@ test "a link from an unjustified source, or across branches, counts for nothing"
   expect not standing.finalized.has(left[0].id)
 }
 
-// The model below is the spec's sentence, worked out from scratch.
-fn model_parent(world: FreeForAll, id: CheckpointId) -> CheckpointId? {
-  world.checkpoints.first_where(checkpoint => checkpoint.id == id)?.parent
-}
-
-fn model_is_above(world: FreeForAll, id: CheckpointId, ancestor: CheckpointId) -> Bool {
-  parent = model_parent(world, id) else return false
-  parent == ancestor or model_is_above(world, parent, ancestor)
-}
-
-fn model_justifies(world: FreeForAll, link: Link) -> Bool {
-  voters = Set.of(world.cast.filter(vote => vote.link == link).map(vote => vote.office))
-  3 * voters.keys().sum(office => world.weights[office]) >= 2 * world.weights.sum()
-    and model_is_above(world, link.target, link.source)
-    and model_is_justified(world, link.source)
-}
-
-fn model_is_justified(world: FreeForAll, id: CheckpointId) -> Bool {
-  id == genesis
-    or world.cast.any(vote => vote.link.target == id and model_justifies(world, vote.link))
-}
-
-fn model_is_final(world: FreeForAll, id: CheckpointId) -> Bool {
-  world.cast.any(vote => {
-    vote.link.source == id
-      and model_parent(world, vote.link.target) == id
-      and model_justifies(world, vote.link)
-  })
-}
-
 type Arrival = checkpoint(Checkpoint) | vote(Vote)
 
 test "a record agrees with the model, in any order and with everything sent twice" (seed: Int) {
@@ -82,12 +53,12 @@ test "a record agrees with the model, in any order and with everything sent twic
   }
 
   for checkpoint in world.checkpoints {
-    expect record.standing.justified.has(checkpoint.id) == model_is_justified(world, checkpoint.id)
-    expect record.standing.finalized.has(checkpoint.id) == model_is_final(world, checkpoint.id)
+    expect record.standing.justified.has(checkpoint.id) == model.is_justified(world, checkpoint.id)
+    expect record.standing.finalized.has(checkpoint.id) == model.is_final(world, checkpoint.id)
   }
 
   for vote in world.cast {
     expect reported.count(link => link == vote.link)
-      == if model_justifies(world, vote.link) { 1 } else { 0 }
+      == if model.justifies(world, vote.link) { 1 } else { 0 }
   }
 }
