@@ -20,11 +20,7 @@ test "a conflict at one height names the third that voted on both sides" {
     finalizing([1, 2], right, right[0].id, right[1].id),
   ])
 
-  expect audit.conflict == Conflict {
-    low: Finality { id: left[0].id, record: 0 },
-    high: Finality { id: right[0].id, record: 1 },
-  }
-
+  expect audit.conflict == Conflict { low: left[0].id, high: right[0].id }
   expect audit.accusations.keys() == [1] and audit.accused_weight == 1
   expect audit.accusations[1].offense == :double_vote
 }
@@ -36,7 +32,7 @@ test "a conflict with no double vote shows a span" {
     finalizing([0, 1], left, left[0].id, left[1].id),
   ])
 
-  expect audit.conflict?.low == Finality { id: left[0].id, record: 1 }
+  expect audit.conflict?.low == left[0].id
   expect audit.accusations.keys() == [1]
   expect audit.accusations[1].offense == :spanning_vote
 }
@@ -49,14 +45,14 @@ fn backing(voters: [OfficeId], line: [Checkpoint]) -> Record {
 test "of several conflicts, the lowest is reported" {
   (left, right) = (branch(genesis, 4, proposer: 0), branch(genesis, 4, proposer: 2))
   found = examine(roster_of([1, 1, 1]), [backing([0, 1], left), backing([1, 2], right)]).conflict
-  expect found?.low.id == left[0].id and found?.high.id == right[0].id
+  expect found?.low == left[0].id and found?.high == right[0].id
 }
 
 test "a conflict is shown with the nearest final checkpoint below it" {
   (left, right) = (branch(genesis, 3, proposer: 0), branch(genesis, 5, proposer: 2))
   records = [backing([0, 1], left), finalizing([1, 2], right, right[3].id, right[4].id)]
   found = examine(roster_of([1, 1, 1]), records).conflict
-  expect found?.low.id == left[1].id and found?.high.id == right[3].id
+  expect found?.low == left[1].id and found?.high == right[3].id
 }
 
 test "an office that has only fallen behind is no conflict" {
@@ -114,7 +110,7 @@ test "the conflict doesn't depend on which record holds each vote and checkpoint
     for vote in world.cast { _ = records[rng.below(records.size)].add_vote(vote) }
 
     lowest = model.conflicts(world).map(((_, high)) => high.height).min()
-    expect examine(roster_of(world.weights), records).conflict?.high.id.height == lowest
+    expect examine(roster_of(world.weights), records).conflict?.high.height == lowest
     if lowest is not none { conflicts += 1 }
   }
 

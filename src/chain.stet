@@ -62,13 +62,30 @@ pub spec fn extends(later: Tree, earlier: Tree) -> Bool {
   every id, checkpoint in earlier.checkpoints { later.checkpoints.get(id) == checkpoint }
 }
 
+// The same, going only by their ids.
+pub spec fn has_ids(later: Tree, earlier: Tree) -> Bool {
+  every id, _ in earlier.checkpoints { later.checkpoints.has(id) }
+}
+
 pub fn Tree.add(edit self, take checkpoint: Checkpoint) {
   claim extends(self, old self) and @checkpoints.has(old checkpoint.id)
+  claim every key, kept in @checkpoints {
+    kept == old checkpoint or (old @checkpoints).get(key) == kept
+  }
 
   id = checkpoint.id
   if @checkpoints.has(id) { return }
   @checkpoints[id] = checkpoint
   @by_height.get_or_insert(id.height, []).push(id)
+}
+
+pub fn Tree.add_all(edit self, other: Tree) {
+  claim extends(self, old self) and has_ids(self, other)
+  claim every id, kept in @checkpoints {
+    other.checkpoints.get(id) == kept or (old @checkpoints).get(id) == kept
+  }
+
+  for _, checkpoint in other.checkpoints { @add(checkpoint) }
 }
 
 pub fn Tree.descends_from(self, id: CheckpointId, ancestor: CheckpointId) -> Bool {
@@ -154,12 +171,21 @@ pub proof fn descendants_are_inherited(tree: Tree, low: CheckpointId, middle: Ch
 }
 
 pub proof fn descent_lasts(earlier: Tree, later: Tree, id: CheckpointId, ancestor: CheckpointId) {
-  require extends(later, earlier) and descends(earlier, id, ancestor)
+  require has_ids(later, earlier) and agree(earlier, later) and descends(earlier, id, ancestor)
   decreases id.height
   claim descends(later, id, ancestor)
 
   if id != ancestor and earlier.checkpoints.get(id) is some(checkpoint) {
     descent_lasts(earlier, later, checkpoint.parent, ancestor)
+  }
+}
+
+pub proof fn all_descent_lasts(earlier: Tree, later: Tree) {
+  require extends(later, earlier)
+  claim every id: CheckpointId, ancestor: CheckpointId {
+    if descends(earlier, id, ancestor) { descends(later, id, ancestor) }
+  } by {
+    descent_lasts(earlier, later, id, ancestor)
   }
 }
 

@@ -1,7 +1,6 @@
-// Combines the offices' records, and finds in them the votes that break a rule.
-import ./offices { OfficeId, Roster }
-import ./record { Record }
-import ./tally { Tally }
+// Finds the votes that break a rule.
+import ./offices { OfficeId }
+import ./tally { Tally, has_voted }
 import ./votes { Link, Offense, Vote, clash, is_double, spans }
 
 pub type Accusation {
@@ -16,29 +15,10 @@ pub type Accusation {
     :spanning_vote => spans(@first.link, @second.link) or spans(@second.link, @first.link)
   }
 
-pub spec fn has_voted(tally: Tally, office: OfficeId, link: Link) -> Bool {
-  tally.votes.has((office, link))
-}
-
 pub spec fn is_offender(tally: Tally, office: OfficeId) -> Bool {
   any a: Link, b: Link {
     has_voted(tally, office, a) and has_voted(tally, office, b) and clash(a, b)
   }
-}
-
-// Returns every vote that's in any of the records, and no others.
-pub fn combine(roster: Roster, records: [Record]) -> Tally {
-  require every record in records { record.tally.roster == roster }
-  claim result.roster == roster
-  claim every office: OfficeId, link: Link {
-    has_voted(result, office, link)
-      == any record in records { has_voted(record.tally, office, link) }
-  }
-
-  var combined = Tally(roster)
-  for record in records { combined.add_all(record.tally) }
-
-  combined
 }
 
 // Returns one accusation for each office that has broken a rule, in the roster's order.

@@ -1,8 +1,9 @@
+import ./combined { combine }
 import ./helpers { key_of, link_at, record_of, roster_of }
 
 // Each list has the votes in one record, of three offices with equal weights.
 fn accused_by(lists: [List<Vote>]) -> Map<OfficeId, Accusation> {
-  accuse(combine(roster_of([1, 1, 1]), lists.map(cast => record_of([1, 1, 1], [], cast))))
+  accuse(combine(roster_of([1, 1, 1]), lists.map(cast => record_of([1, 1, 1], [], cast))).tally)
 }
 
 test "an offense that no single record shows comes out when they're combined" {

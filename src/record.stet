@@ -2,7 +2,7 @@
 // justify and make final. The answer doesn't depend on the order in which they came.
 import ./chain { Checkpoint, CheckpointId, Tree, descends, genesis }
 import ./offices { OfficeId, Roster }
-import ./tally { Tally, is_backed }
+import ./tally { Tally, has_voted, is_backed }
 import ./votes { Link, Vote }
 
 // Each justified or final checkpoint is kept with the link that made it so. The genesis needs none.
@@ -93,12 +93,7 @@ pub fn Record.add_checkpoint(edit self, take checkpoint: Checkpoint) -> List<Lin
   claim explains(result, @standing, old @standing)
 
   @tree.add(checkpoint)
-  prove every id: CheckpointId, ancestor: CheckpointId {
-    if descends(old @tree, id, ancestor) { descends(@tree, id, ancestor) }
-  } by {
-    chain.descent_lasts(old @tree, @tree, id, ancestor)
-  }
-
+  proof chain.all_descent_lasts(old @tree, @tree)
   @standing.settle(@tree, @tally)
 }
 
@@ -121,6 +116,36 @@ pub fn Record.add_vote(edit self, vote: Vote) -> List<Link> {
   if had_two_thirds or not @tally.has_two_thirds(vote.link) { return [] }
   @standing.waiting.push(vote.link)
   @standing.settle(@tree, @tally)
+}
+
+// Takes in all that another record has.
+pub fn Record.add_all(edit self, other: Record) {
+  require other.tally.roster == @tally.roster
+  claim @tally.roster == old @tally.roster
+  claim every office: OfficeId, link: Link {
+    has_voted(@tally, office, link)
+      == (has_voted(old @tally, office, link) or has_voted(other.tally, office, link))
+  }
+
+  claim chain.extends(@tree, old @tree) and chain.has_ids(@tree, other.tree)
+  claim every id, kept in @tree.checkpoints {
+    other.tree.checkpoints.get(id) == kept or (old @tree).checkpoints.get(id) == kept
+  }
+
+  @tree.add_all(other.tree)
+  proof chain.all_descent_lasts(old @tree, @tree)
+  _ = @standing.settle(@tree, @tally)
+  spec tree = @tree
+  for _, vote in other.tally.votes {
+    invariant identical(@tree, tree) and @tally.roster == old @tally.roster
+    invariant every office: OfficeId, link: Link {
+      has_voted(@tally, office, link)
+        == (has_voted(old @tally, office, link)
+          or (has_voted(other.tally, office, link) and not _rest.has((office, link))))
+    }
+
+    _ = @add_vote(vote)
+  }
 }
 
 // Counts the waiting links that are ready, which may make others ready in turn, and returns them.

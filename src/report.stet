@@ -69,7 +69,7 @@ fn unapplied_lines(scenario: Scenario, titles: Titles) -> Text {
 
 fn conflict_section(audit: Audit) -> Text {
   conflict = audit.conflict else return "No final checkpoints conflict.\n"
-  (low, high) = (conflict.low.id.label(), conflict.high.id.label())
+  (low, high) = (conflict.low.label(), conflict.high.label())
   "CONFLICT: {low} and {high} are both final, on different branches.\n"
 }
 

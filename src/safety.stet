@@ -1,17 +1,10 @@
 // The proof that conflicting finality takes offenses by a third of the weight. Nothing here runs.
 import ./chain { CheckpointId, descends, genesis }
-import ./evidence { has_voted, is_offender }
+import ./evidence { is_offender }
 import ./offices { OfficeId, weight_of }
 import ./record { Record, is_final, is_justified }
-import ./tally { Tally, is_backed, weight_for }
+import ./tally { Tally, has_voted, includes, is_backed, weight_for }
 import ./votes { Link, clash }
-
-// `whole` has every vote that `part` has.
-pub spec fn includes(whole: Tally, part: Tally) -> Bool {
-  whole.roster == part.roster and every office: OfficeId, link: Link {
-    if has_voted(part, office, link) { has_voted(whole, office, link) }
-  }
-}
 
 pub spec fn a_third_offended(tally: Tally) -> Bool {
   3 * weight_of(tally.roster, office => is_offender(tally, office)) >= tally.roster.total

@@ -1,12 +1,13 @@
 // Plays a scenario: runs a node for each honest office, and acts for the colluders.
 part proofs/simulation
 
-import ./audit { Audit, Finality, is_conflict, is_recorded }
-import ./chain { CheckpointId, descends }
+import ./audit { Audit, Conflict, is_conflict, shows_conflict }
+import ./chain
+import ./combined { is_recorded }
 import ./network { Delivery, Network, Side }
 import ./node { Message, Node, is_vote }
 import ./offices { OfficeId, Roster, weight_of }
-import ./record { Record, is_final }
+import ./record { Record }
 import ./scenario { Scenario }
 import ./votes { Link, SigningKey, clash }
 
@@ -78,18 +79,14 @@ pub fn play(scenario: Scenario, seed: Int, after_round: fn(Simulation)) -> Simul
   simulation
 }
 
-// Two checkpoints are each final at some honest office, and the higher isn't built on the lower.
+spec fn Simulation.records(self) -> [Record] {
+  @nodes.entry_list().map(entry => entry.value.record)
+}
+
+// What the honest offices hold between them makes two checkpoints final, and the higher isn't built
+// on the lower.
 pub spec fn Simulation.has_conflict(self) -> Bool {
-  any _, ours in @nodes {
-    any _, theirs in @nodes {
-      any low: CheckpointId, high: CheckpointId {
-        is_final(ours.record.standing, low)
-          and is_final(theirs.record.standing, high)
-          and low.height <= high.height
-          and not descends(theirs.record.tree, high, low)
-      }
-    }
-  }
+  any pair: Conflict { shows_conflict(@roster, @records(), pair) }
 }
 
 // No two honest offices have different parents for one hash.
@@ -132,14 +129,28 @@ pub fn Simulation.audit(self) -> Audit {
   claim if @has_conflict() and @has_no_collision() { result.conflict is not none }
 
   // The conflict that it reports is a real one, and the lowest, among all the honest offices.
-  spec all_records = @nodes.entry_list().map(entry => entry.value.record)
-  claim if result.conflict is some(found) { is_conflict(all_records, found.low, found.high) }
-  claim if @has_no_collision() { audit.misses_no_conflict(all_records, result.conflict) }
+  claim if result.conflict is some(found) { shows_conflict(@roster, @records(), found) }
+  claim if @has_no_collision() {
+    audit.misses_no_conflict(@roster, @records(), result.conflict)
+  }
+
+  // All of that covers any conflict between what two honest offices have each seen become final.
+  claim every _, ours in @nodes {
+    every _, theirs in @nodes {
+      every pair: Conflict {
+        if is_conflict(ours.record, theirs.record, pair) {
+          shows_conflict(@roster, @records(), pair)
+        }
+      }
+    }
+  }
 
   records = @nodes.map((_, node) => node.record)
   findings = audit.examine(@roster, records)
   proof no_honest_offense(self, records)
-  proof conflict_is_in_records(self, records)
+  proof seen_conflicts_are_shown(self, records)
+  prove identical(records[..], @records())
+  prove if @has_no_collision() { combined.has_no_collision(records) }
   findings
 }
 

@@ -16,6 +16,17 @@ pub type Tally {
 
 pub fn Tally.new(take roster: Roster) -> Tally { Tally { roster } }
 
+pub spec fn has_voted(tally: Tally, office: OfficeId, link: Link) -> Bool {
+  tally.votes.has((office, link))
+}
+
+// `whole` has every vote that `part` has.
+pub spec fn includes(whole: Tally, part: Tally) -> Bool {
+  whole.roster == part.roster and every office: OfficeId, link: Link {
+    if has_voted(part, office, link) { has_voted(whole, office, link) }
+  }
+}
+
 // The weight of the offices that voted for a link.
 pub spec fn weight_for(roster: Roster, votes: Map<(OfficeId, Link), Vote>, link: Link) -> Int {
   offices.weight_of(roster, office => votes.has((office, link)))
@@ -50,26 +61,6 @@ pub fn Tally.add(edit self, vote: Vote) {
   if @votes.has((vote.office, vote.link)) { return }
   @votes[(vote.office, vote.link)] = vote
   @support.get_or_insert(vote.link, 0) += office.weight
-}
-
-pub fn Tally.add_all(edit self, other: Tally) {
-  require other.roster == @roster
-  claim @roster == old @roster
-  claim every office: OfficeId, link: Link {
-    @votes.has((office, link))
-      == ((old @votes).has((office, link)) or other.votes.has((office, link)))
-  }
-
-  for _, vote in other.votes {
-    invariant @roster == old @roster
-    invariant every office: OfficeId, link: Link {
-      @votes.has((office, link))
-        == ((old @votes).has((office, link))
-          or (other.votes.has((office, link)) and not _rest.has((office, link))))
-    }
-
-    @add(vote)
-  }
 }
 
 pub fn Tally.votes_by(self, office: OfficeId) -> List<Vote> {

@@ -1,61 +1,76 @@
-// Why comparing neighbors in order of height finds the lowest conflict. Nothing here runs.
+// Why the combined record shows every conflict, and why comparing neighbors in order of height
+// finds the lowest. Nothing here runs.
 part of audit
 
-spec fn is_listed(finals: [Finality], id: CheckpointId) -> Bool {
-  any finality in finals { finality.id == id }
-}
-
-spec fn lists_finals(finals: [Finality], record: Record) -> Bool {
-  every id, _ in record.standing.finalized { is_listed(finals, id) }
-}
-
-// Each of the first `count` is built on the one before it, in its own record.
-spec fn is_line(records: [Record], finals: [Finality], count: Int) -> Bool {
-  every at in 1..min(count, finals.size) {
-    records.get(finals[at].record) is some(record)
-      and descends(record.tree, finals[at].id, finals[at - 1].id)
+proof fn conflicts_are_accountable(whole: Record, roster: Roster, records: [Record]) {
+  require is_drawn_from(whole, roster, records)
+  require every record in records { covers(whole, record) }
+  claim every ours: Record, theirs: Record, pair: Conflict {
+    if is_drawn_from(ours, roster, records)
+        and is_drawn_from(theirs, roster, records)
+        and is_conflict(ours, theirs, pair) {
+      safety.a_third_offended(whole.tally)
+    }
+  } by {
+    safety.finality_is_accountable(whole.tally, ours, pair.low, theirs, pair.high)
   }
 }
 
-// A record that has the history of one checkpoint in a line finds all the earlier ones in it.
-proof fn line_descends(records: [Record], finals: [Finality], holder: Size, low: Size, high: Size) {
-  require has_no_collision(records) and is_line(records, finals, high + 1)
-  require holder < records.size and low <= high < finals.size
-  require descends(records[holder].tree, finals[high].id, genesis)
+proof fn conflicts_carry_over(whole: Record, roster: Roster, records: [Record]) {
+  require is_drawn_from(whole, roster, records)
+  require every record in records { covers(whole, record) }
+  claim every ours: Record, theirs: Record, pair: Conflict {
+    if has_no_collision(records)
+        and is_drawn_from(ours, roster, records)
+        and is_drawn_from(theirs, roster, records)
+        and is_conflict(ours, theirs, pair) {
+      is_conflict(whole, whole, pair)
+    }
+  } by {
+    combined.finality_carries_over(whole, ours, pair.low)
+    combined.finality_carries_over(whole, theirs, pair.high)
+    justified_is_rooted(theirs, pair.high)
+    if descends(whole.tree, pair.high, pair.low) {
+      chain.descent_is_shared(whole.tree, theirs.tree, pair.high, pair.low)
+    }
+  }
+}
+
+// Each of the first `count` is built on the one before it.
+spec fn is_line(tree: Tree, finals: [CheckpointId], count: Int) -> Bool {
+  every at in 1..min(count, finals.size) { descends(tree, finals[at], finals[at - 1]) }
+}
+
+proof fn line_descends(tree: Tree, finals: [CheckpointId], low: Size, high: Size) {
+  require is_line(tree, finals, high + 1) and low <= high < finals.size
   decreases high
-  claim descends(records[holder].tree, finals[high].id, finals[low].id)
+  claim descends(tree, finals[high], finals[low])
 
   if low < high {
-    (tree, top, below) = (records[holder].tree, finals[high], finals[high - 1])
-    chain.descent_is_shared(records[top.record].tree, tree, top.id, below.id)
-    line_descends(records, finals, holder, low, high - 1)
-    chain.descent_is_transitive(tree, finals[low].id, below.id, top.id)
+    line_descends(tree, finals, low, high - 1)
+    chain.descent_is_transitive(tree, finals[low], finals[high - 1], finals[high])
   }
 }
 
 // If the lowest `count` final checkpoints form a line, no conflict is below the next one.
-proof fn conflicts_are_past_the_line(records: [Record], finals: [Finality], count: Size) {
-  require every record in records { lists_finals(finals, record) }
+proof fn conflicts_are_past_the_line(record: Record, finals: [CheckpointId], count: Size) {
+  require every id, _ in record.standing.finalized { finals.has(id) }
   require every j in 0..finals.size {
-    every i in 0..j { finals[i].id.height <= finals[j].id.height }
+    every i in 0..j { finals[i].height <= finals[j].height }
   }
 
-  require is_line(records, finals, count)
-  claim every low: Finality, high: Finality {
-    if has_no_collision(records) and is_conflict(records, low, high) {
-      count < finals.size and finals[count].id.height <= high.id.height
+  require is_line(record.tree, finals, count)
+  claim every pair: Conflict {
+    if is_conflict(record, record, pair) {
+      count < finals.size and finals[count].height <= pair.high.height
     }
   } by {
-    justified_is_rooted(records[low.record], low.id)
-    justified_is_rooted(records[high.record], high.id)
-    if finals.find_where(each => each.id == low.id) is some(i)
-        and finals.find_where(each => each.id == high.id) is some(j)
+    justified_is_rooted(record, pair.low)
+    justified_is_rooted(record, pair.high)
+    if finals.find(pair.low) is some(i)
+        and finals.find(pair.high) is some(j)
         and max(i, j) < count {
-      if i <= j {
-        line_descends(records, finals, high.record, i, j)
-      } else {
-        line_descends(records, finals, low.record, j, i)
-      }
+      line_descends(record.tree, finals, min(i, j), max(i, j))
     }
   }
 }

@@ -23,27 +23,24 @@ proof fn no_honest_offense(simulation: Simulation, records: [Record]) {
   }
 }
 
-proof fn conflict_is_in_records(simulation: Simulation, records: [Record]) {
+// An office's own record is drawn from the list.
+proof fn seen_conflicts_are_shown(simulation: Simulation, records: [Record]) {
   require lists_records(simulation, records)
-  claim if simulation.has_no_collision() { audit.has_no_collision(records) }
-  claim if simulation.has_conflict() {
-    any low: Finality, high: Finality { is_conflict(records, low, high) }
+  claim every _, ours in simulation.nodes {
+    every _, theirs in simulation.nodes {
+      every pair: Conflict {
+        if is_conflict(ours.record, theirs.record, pair) {
+          shows_conflict(simulation.roster, records, pair)
+        }
+      }
+    }
   }
 
-  prove every ours: Size, theirs: Size, low: CheckpointId, high: CheckpointId {
-    if ours < records.size
-        and theirs < records.size
-        and is_final(records[ours].standing, low)
-        and is_final(records[theirs].standing, high)
-        and low.height <= high.height
-        and not descends(records[theirs].tree, high, low) {
-      any a: Finality, b: Finality { is_conflict(records, a, b) }
-    }
-  } by {
-    prove is_conflict(
-      records,
-      Finality { id: low, record: ours },
-      Finality { id: high, record: theirs },
-    )
+  prove every _, node in simulation.nodes {
+    any record in records { identical(record, node.record) }
+  }
+
+  prove every _, node in simulation.nodes {
+    combined.is_drawn_from(node.record, simulation.roster, records)
   }
 }
