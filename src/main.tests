@@ -116,6 +116,44 @@ test "a conflict is reported when only the combined records show it" with scenar
   })
 }
 
+// The buyers' names were found by a search, which takes a second or two.
+test "evidence shows two different votes, even if their hashes start alike" with scenarios {
+  input = """
+    office north 1
+    office south 1
+    colluder harbor 1
+    parcel mill ada
+    partition north harbor | south harbor
+    transfer mill from ada to bo37989 at north
+    transfer mill from ada to cy45790 at south
+    rounds 2
+    """
+  stdout = """
+    round 1: justified 1:a0a9237b57, final 0:00000000 at north | justified 1:a0a9237b51, final 0:00000000 at south
+    round 2: justified 2:ca1854d5, final 1:a0a9237b57 at north | justified 2:02de1ef6, final 1:a0a9237b51 at south
+
+    Final titles at north (checkpoint 1:a0a9237b57)
+      mill  bo37989
+      - mill from ada to cy45790 (line 7): not final here
+
+    Final titles at south (checkpoint 1:a0a9237b51)
+      mill  cy45790
+      - mill from ada to bo37989 (line 6): not final here
+
+    CONFLICT: 1:a0a9237b57 and 1:a0a9237b51 are both final, on different branches.
+
+    Evidence
+      harbor (weight 1) voted twice at height 1
+        0:00000000 -> 1:a0a9237b57
+        0:00000000 -> 1:a0a9237b51
+    The accused hold 1 of the total weight of 3.
+
+    """
+  with_tool(() => {
+    expect run_command("--trace", input) == CommandResult { exit_code: 1, stdout }
+  })
+}
+
 test "a trace shows each side's progress before the report" with scenarios {
   rounds = """
     round 1: justified 1:bb6b31f4, final 0:00000000 at north | justified 0:00000000, final 0:00000000 at south
