@@ -11,8 +11,19 @@ pub data CheckpointId is Json { height: Size, digest: [u8; 32] }
 // The root of every chain. It has no batch, and is final from the start.
 pub const genesis = CheckpointId { height: 0, digest: [0; 32] }
 
-// A short form for people, such as "3:9f3c2a1b".
-pub fn CheckpointId.label(self) -> Text { "{@height}:{codec.hex(@digest[..4])}" }
+// A short form for people, such as "3:9f3c2a1b". `shown` has the ids that are printed with it.
+pub fn CheckpointId.label(self, shown: Set<CheckpointId>) -> Text {
+  "{@height}:{codec.hex(@digest[..@bytes_to_show(shown)])}"
+}
+
+fn CheckpointId.bytes_to_show(self, shown: Set<CheckpointId>) -> Size {
+  // No other checkpoint could be taken for this one.
+  claim 4 <= result <= 32 and every other in shown {
+    if other.height == @height and other.digest[..result] == @digest[..result] { other == self }
+  }
+
+  4
+}
 
 // Only `new` makes one, so its id is always the hash of the rest.
 pub type Checkpoint {

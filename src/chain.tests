@@ -30,8 +30,21 @@ test "the choice between two branches doesn't depend on which came first" {
 
 test "in a tie, the branch with the lowest hash is chosen" {
   rivals = List.filled_by(5, proposer => Checkpoint(genesis, proposer, []))
-  labels = rivals.map(rival => rival.id.label())
-  expect tree_of(rivals).descendant_at(genesis, 1)?.label() == labels.min()
+  labels = rivals.map(rival => rival.id.label(Set()))
+  expect tree_of(rivals).descendant_at(genesis, 1)?.label(Set()) == labels.min()
+}
+
+test "checkpoints that are shown together have different labels, wherever they differ" (
+  digest: [u8; 32],
+) {
+  var shown = Set.of([CheckpointId { height: 1, digest }])
+  for at in 0..32 {
+    var near = digest
+    near[at] ^= 1
+    shown.add(CheckpointId { height: 1, digest: near })
+  }
+
+  expect Set.of(shown.map(id => id.label(shown))).size == 33
 }
 
 test "different batches have different ids" (first: List<Transfer>, second: List<Transfer>) {

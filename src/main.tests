@@ -1,4 +1,5 @@
 // These tests run the real main on a simulated machine.
+import codec
 import server/scenarios { CommandResult, run_command }
 import ./chain { Checkpoint, CheckpointId, genesis }
 import ./helpers { World, close_scenario, model_breaks_a_rule, random_scenario }
@@ -264,8 +265,10 @@ fn model_charges(cast: [Vote]) -> List<Text> {
   charges
 }
 
+fn model_label(id: CheckpointId) -> Text { "{id.height}:{codec.hex(id.digest[..4])}" }
+
 fn model_line(vote: Vote) -> Text {
-  "    {vote.link.source.label()} -> {vote.link.target.label()}\n"
+  "    {model_label(vote.link.source)} -> {model_label(vote.link.target)}\n"
 }
 
 fn expect_titles(sections: [Text], roster: Roster, holdings: [Holding]) {
@@ -274,7 +277,7 @@ fn expect_titles(sections: [Text], roster: Roster, holdings: [Holding]) {
   for at, group in groups {
     names = group.map(held => roster.offices[held.office].name).join(", ")
     lines = sections[at].lines()
-    expect lines[0] == "Final titles at {names} (checkpoint {group[0].head.label()})"
+    expect lines[0] == "Final titles at {names} (checkpoint {model_label(group[0].head)})"
     expect group.all(held => lines[1] == "  mill  {model_owner(held)}")
   }
 }
@@ -288,7 +291,7 @@ fn expect_conflict(section: Str, exit_code: Int, world: World) {
 
   expect exit_code == 1
   expect conflicts.any(((low, high)) => {
-    pair = "{low.label()} and {high.label()}"
+    pair = "{model_label(low)} and {model_label(high)}"
     high.height == lowest and section == "CONFLICT: {pair} are both final, on different branches."
   })
 }

@@ -14,16 +14,30 @@ pub fn render(scenario: Scenario, simulation: Simulation, audit: Audit) -> Text 
   var groups = Map<CheckpointId, List<OfficeId>>()
   for office, node in simulation.nodes { groups.get_or_insert(node.head, []).push(office) }
 
+  shown = checkpoints_in(groups.keys(), audit)
   var sections = groups.map((head, group) => {
     titles = simulation.nodes[group[0]].titles(scenario.owners)
-    "Final titles at {names(scenario.roster, group)} (checkpoint {head.label()})\n"
+    "Final titles at {names(scenario.roster, group)} (checkpoint {head.label(shown)})\n"
       + owner_lines(titles)
       + unapplied_lines(scenario, titles)
   })
 
-  sections.push(conflict_section(audit))
-  sections.push(evidence_section(scenario.roster, audit))
+  sections.push(conflict_section(audit, shown))
+  sections.push(evidence_section(scenario.roster, audit, shown))
   sections.join("\n")
+}
+
+// Every checkpoint that the report names.
+fn checkpoints_in(heads: [CheckpointId], audit: Audit) -> Set<CheckpointId> {
+  var ids = Set.of(heads)
+  if audit.conflict is some(conflict) { ids.extend([conflict.low, conflict.high]) }
+  for _, accusation in audit.accusations {
+    for vote in [accusation.first, accusation.second] {
+      ids.extend([vote.link.source, vote.link.target])
+    }
+  }
+
+  ids
 }
 
 // One line on how far the honest offices have got, with those that agree named together.
@@ -33,8 +47,9 @@ pub fn progress(roster: Roster, simulation: Simulation) -> Text {
     groups.get_or_insert((node.anchor, node.head), []).push(office)
   }
 
+  shown = Set.of(groups.keys().flat_map(((anchor, head)) => [anchor, head]))
   views = groups.map(((anchor, head), group) => {
-    "justified {anchor.label()}, final {head.label()} at {names(roster, group)}"
+    "justified {anchor.label(shown)}, final {head.label(shown)} at {names(roster, group)}"
   })
 
   "round {simulation.round}: {views.join(" | ")}"
@@ -67,20 +82,20 @@ fn unapplied_lines(scenario: Scenario, titles: Titles) -> Text {
   lines
 }
 
-fn conflict_section(audit: Audit) -> Text {
+fn conflict_section(audit: Audit, shown: Set<CheckpointId>) -> Text {
   conflict = audit.conflict else return "No final checkpoints conflict.\n"
-  (low, high) = (conflict.low.label(), conflict.high.label())
+  (low, high) = (conflict.low.label(shown), conflict.high.label(shown))
   "CONFLICT: {low} and {high} are both final, on different branches.\n"
 }
 
-fn evidence_section(roster: Roster, audit: Audit) -> Text {
+fn evidence_section(roster: Roster, audit: Audit, shown: Set<CheckpointId>) -> Text {
   if audit.accusations.is_empty() { return "No office is accused.\n" }
 
   var section = "Evidence\n"
   for id, accusation in audit.accusations {
     office = roster.offices[id]
     section.add("  {office.name} (weight {office.weight}) {charge(accusation)}\n")
-    section.add(vote_line(accusation.first) + vote_line(accusation.second))
+    section.add(vote_line(accusation.first, shown) + vote_line(accusation.second, shown))
   }
 
   section + "The accused hold {audit.accused_weight} of the total weight of {roster.total}.\n"
@@ -93,6 +108,6 @@ fn charge(accusation: Accusation) -> Text {
   }
 }
 
-fn vote_line(vote: Vote) -> Text {
-  "    {vote.link.source.label()} -> {vote.link.target.label()}\n"
+fn vote_line(vote: Vote, shown: Set<CheckpointId>) -> Text {
+  "    {vote.link.source.label(shown)} -> {vote.link.target.label(shown)}\n"
 }
