@@ -22,7 +22,12 @@ fn CheckpointId.bytes_to_show(self, shown: Set<CheckpointId>) -> Size {
     if other.height == @height and other.digest[..result] == @digest[..result] { other == self }
   }
 
-  4
+  rivals = shown.keys().filter(other => other.height == @height and other != self)
+  for size in 4..32 {
+    if rivals.all(rival => rival.digest[..size] != @digest[..size]) { return size }
+  }
+
+  32
 }
 
 // Only `new` makes one, so its id is always the hash of the rest.
