@@ -5,7 +5,7 @@ set -eu
 
 failed=0
 
-# Plays the lines on standard input, and expects the report to have a line like the pattern.
+# play NAME EXIT_CODE PATTERN: plays standard input, and expects a line like the pattern.
 play() {
   cat > scenario.txt
   timeout 30 "$PROGRAM" scenario.txt > out && code=0 || code=$?
@@ -26,6 +26,51 @@ partition a | b | c
 rounds 50000
 heal
 rounds 2
+END
+
+play 'sales pile up on a branch' 0 '^  mill  p40000$' <<END
+$three
+partition a | b c
+transfer mill from ada to p0 at a
+$(seq 40000 | awk '{ print "transfer mill from p" $1 - 1 " to p" $1 " at a\nrounds 1" }')
+heal
+rounds 2
+END
+
+play 'an office catches up, and loses messages' 0 'at a, b, c \(checkpoint 50101:' <<END
+$three
+partition a b | c
+rounds 50000
+heal
+loss 90
+rounds 100
+loss 0
+rounds 2
+END
+
+for loss in 50 90 100; do
+  play "a loss of $loss" 0 'at a, b, c \(checkpoint 50001:' <<END
+$three
+loss $loss
+rounds 50000
+loss 0
+rounds 2
+END
+done
+
+play 'two histories stall side by side' 1 '^CONFLICT: 1:' <<END
+office a 1
+office b 1
+colluder x 1
+partition a x | b x
+rounds 2
+partition a b
+rounds 50000
+END
+
+play 'the audit has many votes to search' 0 'at a \(checkpoint 399999:' <<END
+office a 1
+rounds 400000
 END
 
 exit $failed
