@@ -112,7 +112,7 @@ pub fn Node.receive(edit self, message: Message) {
     invariant is_anchor_highest(@record, @head, @anchor, links[at..])
 
     spec before = @head
-    follow(@record, link, edit @head, edit @anchor, edit @pool)
+    follow(@record, link, edit @head, edit @anchor)
     proof chain.descent_is_transitive(@record.tree, old @head, before, @head)
     proof chain.descendants_are_inherited(@record.tree, before, @head)
   }
@@ -122,13 +122,7 @@ pub fn Node.receive(edit self, message: Message) {
 
 // Moves up to a link that has just justified its target, unless it's outside this office's history.
 // It isn't a method, since a Node's claims only hold again once every new link has been followed.
-fn follow(
-  record: Record,
-  link: Link,
-  edit head: CheckpointId,
-  edit anchor: CheckpointId,
-  edit pool: Pool,
-) {
+fn follow(record: Record, link: Link, edit head: CheckpointId, edit anchor: CheckpointId) {
   proved require is_counted(record.standing, link)
   proved require is_justified(record.standing, anchor) and descends(record.tree, anchor, head)
   spec extends_history = is_direct(link) and descends(record.tree, link.source, old head)
@@ -142,7 +136,6 @@ fn follow(
 
   tree = record.tree
   if link.target.height == link.source.height + 1 and tree.descends_from(link.source, head) {
-    pool.settle(tree.transfers_between(head, link.source))
     head = link.source
     if not tree.descends_from(anchor, head) { anchor = highest_justified(record, head) }
   }
@@ -169,11 +162,13 @@ fn highest_justified(record: Record, head: CheckpointId) -> CheckpointId {
 
 // Returns the checkpoints that bring its branch up to this round's height, or none if another
 // office has done that already. It takes more than one if the branch has missed some rounds.
-pub fn Node.propose(self, round: Size) -> List<Checkpoint> {
+pub fn Node.propose(edit self, round: Size) -> List<Checkpoint> {
+  claim identical(@record, old @record) and @signed() == (old self).signed()
+
   var tip = @tip(round), proposed = List<Checkpoint>()
   if tip.height >= round { return [] }
 
-  var batch = @pool.next_batch(@record.tree.transfers_between(@head, tip))
+  var batch = @pool.next_batch(@record.tree, tip)
   while tip.height < round {
     checkpoint = Checkpoint(tip, @office, replace(edit batch, []))
     tip = checkpoint.id

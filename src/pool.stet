@@ -1,29 +1,51 @@
-// The transfers that an office has heard of, and that aren't in a final batch yet.
+// The transfers that an office has heard of, and which of them its branch still lacks.
+import ./chain { CheckpointId, Tree, genesis }
 import ./titles { Transfer }
 
-// `settled` has the numbers of the final ones, since news of a transfer can come after its batch.
-pub type Pool { waiting: Map<Int, Transfer> = Map(), settled: Set<Int> = Set() }
+pub type Pool {
+  tip: CheckpointId = genesis,
+  heard: Set<Int> = Set(),
+  included: Map<Int, Int> = Map(),      // How often each number comes up on the way to `tip`.
+  waiting: Map<Int, Transfer> = Map(),  // Those that are heard of, and aren't included.
+}
 
 pub fn Pool.new() -> Pool { Pool {} }
 
+// News of a transfer can come after its batch.
 pub fn Pool.add(edit self, transfer: Transfer) {
-  if not @settled.has(transfer.number) { @waiting[transfer.number] = transfer }
+  @heard.add(transfer.number)
+  @recount(transfer, 0)
 }
 
-pub fn Pool.settle(edit self, transfers: [Transfer]) {
-  for transfer in transfers {
-    @settled.add(transfer.number)
-    @waiting.swap_remove(transfer.number)
+// Returns the transfers that aren't in the history of `tip`, in the order that they were lodged. So
+// a transfer on a branch that was given up goes into a new batch.
+pub fn Pool.next_batch(edit self, tree: Tree, tip: CheckpointId) -> List<Transfer> {
+  claim every at in 1..result.size { result[at - 1].number <= result[at].number }
+
+  @move_to(tree, tip)
+  @waiting.values().sorted_by(transfer => transfer.number)
+}
+
+// Only walks back to where the two branches meet. The tree has to have the history of both.
+fn Pool.move_to(edit self, tree: Tree, tip: CheckpointId) {
+  var leaving = replace(edit @tip, tip), joining = tip
+  while leaving != joining {
+    if leaving.height > joining.height {
+      for transfer in tree.checkpoints[leaving].batch { @recount(transfer, -1) }
+      leaving = tree.checkpoints[leaving].parent
+    } else {
+      for transfer in tree.checkpoints[joining].batch { @recount(transfer, 1) }
+      joining = tree.checkpoints[joining].parent
+    }
   }
 }
 
-// Returns the waiting transfers that aren't among `included`, in the order that they were lodged.
-// So a transfer on a branch that was given up goes into a new batch.
-pub fn Pool.next_batch(self, included: [Transfer]) -> List<Transfer> {
-  claim every at in 1..result.size { result[at - 1].number <= result[at].number }
-
-  numbers = Set.of(included.map(transfer => transfer.number))
-  @waiting.values()
-    .filter(transfer => not numbers.has(transfer.number))
-    .sorted_by(transfer => transfer.number)
+fn Pool.recount(edit self, transfer: Transfer, change: Int) {
+  edit count = @included.get_or_insert(transfer.number, 0)
+  count += change
+  if count == 0 and @heard.has(transfer.number) {
+    @waiting[transfer.number] = transfer
+  } else {
+    @waiting.swap_remove(transfer.number)
+  }
 }

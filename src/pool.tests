@@ -1,18 +1,43 @@
-import ./helpers { sale }
+import random
+import ./chain { Checkpoint }
+import ./helpers { sale, tree_of }
 
 test "a batch is in order, and leaves out what's final or on its branch already" {
   sales = List.filled_by(5, number => sale(number, "ada", "bo"))
+  first = Checkpoint(genesis, 0, [sales[3]])
+  second = Checkpoint(first.id, 0, [sales[0]])
+  third = Checkpoint(second.id, 0, [sales[2]])
+  tree = tree_of([first, second, third])
   var pool = Pool()
-  pool.settle([sales[3]])
+  expect pool.next_batch(tree, first.id).is_empty()
   for transfer in sales.reversed() + sales { pool.add(transfer) }
-  pool.settle([sales[0]])
-  expect pool.next_batch([sales[2]]) == [sales[1], sales[4]]
-  expect pool.next_batch([]) == [sales[1], sales[2], sales[4]]
+  expect pool.next_batch(tree, third.id) == [sales[1], sales[4]]
+  expect pool.next_batch(tree, second.id) == [sales[1], sales[2], sales[4]]
 }
 
 test "a batch is in the order of its lines, whatever order they were heard in" (numbers: List<u8>) {
   var pool = Pool()
   for number in numbers { pool.add(sale(number, "ada", "bo")) }
-  expect pool.next_batch([]).map(transfer => transfer.number)
+  expect pool.next_batch(Tree(), genesis).map(transfer => transfer.number)
     == Set.of(numbers.map(number => Int(number))).keys().sorted()
+}
+
+test "however an office changes branches, a batch has just what its history lacks" (seed: Int) {
+  var rng = random.new(seed), tree = Tree(), pool = Pool(), heard = List<Transfer>()
+  var ids: List<CheckpointId> = [genesis]
+  sales = List.filled_by(8, number => sale(number, "ada", "bo"))
+  for _ in 0..20 {
+    checkpoint = Checkpoint(ids[rng.below(ids.size)], 0, sales.filter(_ => rng.chance(0.2)))
+    ids.push(checkpoint.id)
+    tree.add(checkpoint)
+
+    news = sales[rng.below(sales.size)]
+    heard.push(news)
+    pool.add(news)
+
+    tip = ids[rng.below(ids.size)]
+    history = tree.transfers_between(genesis, tip)
+    expect pool.next_batch(tree, tip)
+      == sales.filter(each => heard.has(each) and not history.has(each))
+  }
 }

@@ -196,8 +196,9 @@ fn Simulation.play_round(edit self) {
 // checkpoint by their turn, so each side of a partition gets one, and a lost message makes a fork.
 fn Simulation.take_turns_proposing(edit self) {
   for turn in 0..@nodes.size {
-    node = @nodes.value_at((@round - 1 + turn) % @nodes.size)
-    for checkpoint in node.propose(@round) { @network.send(node.office, :checkpoint(checkpoint)) }
+    office = @nodes.key_at((@round - 1 + turn) % @nodes.size)
+    proposed = @nodes[office].propose(@round)
+    for checkpoint in proposed { @network.send(office, :checkpoint(checkpoint)) }
     @deliver()
   }
 }
