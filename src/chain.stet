@@ -53,6 +53,7 @@ pub fn Checkpoint.new(
 pub type Tree {
   pub readonly checkpoints: Map<CheckpointId, Checkpoint> = Map(),
   by_height: Map<Size, List<CheckpointId>> = Map(),
+  shortcuts: Shortcuts = Map(),
 }
   claim every id, checkpoint in @checkpoints { checkpoint.id == id }
   // The index lists every checkpoint under its height, and nothing else.
@@ -60,6 +61,26 @@ pub type Tree {
   claim every height, ids in @by_height {
     every id in ids { id.height == height and @checkpoints.has(id) }
   }
+  claim every id, to in @shortcuts {
+    @checkpoints.get(id) is some(checkpoint) and is_shortcut(@shortcuts, checkpoint.parent, to)
+  }
+  claim every id, to in @shortcuts { to.height < id.height }
+
+// Each checkpoint with a whole history has a shortcut to an ancestor. Along a branch they skip 1,
+// 1, 3, 1, 1, 3, 7 … heights, so it takes a logarithmic number of steps to reach any ancestor.
+type Shortcuts = Map<CheckpointId, CheckpointId>
+
+// A shortcut leads to the parent, or to where two more shortcuts lead from there.
+spec fn is_shortcut(shortcuts: Shortcuts, parent: CheckpointId, to: CheckpointId) -> Bool {
+  to == parent or (shortcuts.get(parent) is some(middle) and shortcuts.get(middle) == to)
+}
+
+// Joins the parent's next two shortcuts, if they're equally long.
+fn shortcut_above(shortcuts: Shortcuts, parent: CheckpointId) -> CheckpointId {
+  middle = shortcuts.get(parent) else return parent
+  far = shortcuts.get(middle) else return parent
+  if parent.height - middle.height == middle.height - far.height { far } else { parent }
+}
 
 pub fn Tree.new() -> Tree { Tree {} }
 
@@ -93,6 +114,21 @@ pub fn Tree.add(edit self, take checkpoint: Checkpoint) {
   if @checkpoints.has(id) { return }
   @checkpoints[id] = checkpoint
   @by_height.get_or_insert(id.height, []).push(id)
+  @add_shortcuts(id)
+}
+
+// A checkpoint that fills a gap completes the histories of those above it too.
+fn Tree.add_shortcuts(edit self, added: CheckpointId) {
+  claim identical(@checkpoints, old @checkpoints)
+
+  var completed: List<CheckpointId> = [added]
+  while completed.pop() is some(id) {
+    parent = @checkpoints[id].parent
+    if parent != genesis and not @shortcuts.has(parent) { return }
+    _ = @shortcuts.get_or_insert(id, shortcut_above(@shortcuts, parent))
+    above = @by_height.get(id.height + 1) else continue
+    completed += above.filter(child => @checkpoints[child].parent == id)
+  }
 }
 
 pub fn Tree.add_all(edit self, other: Tree) {
@@ -111,8 +147,13 @@ pub fn Tree.descends_from(self, id: CheckpointId, ancestor: CheckpointId) -> Boo
   while at.height > ancestor.height {
     invariant descends(self, at, ancestor) == descends(self, id, ancestor)
 
-    checkpoint = @checkpoints.get(at) else return false
-    at = checkpoint.parent
+    if @shortcuts.get(at) is some(to) and to.height >= ancestor.height {
+      proof shortcut_is_sound(self, at, ancestor)
+      at = to
+    } else {
+      checkpoint = @checkpoints.get(at) else return false
+      at = checkpoint.parent
+    }
   }
 
   at == ancestor
@@ -160,6 +201,19 @@ pub fn Tree.transfers_between(self, ancestor: CheckpointId, id: CheckpointId) ->
   }
 
   newest_first.reversed()
+}
+
+proof fn shortcut_is_sound(tree: Tree, id: CheckpointId, ancestor: CheckpointId) {
+  decreases id.height
+  claim if tree.shortcuts.get(id) is some(to) and to.height >= ancestor.height {
+    descends(tree, id, ancestor) == descends(tree, to, ancestor)
+  }
+
+  if tree.checkpoints.get(id) is some(checkpoint)
+      and tree.shortcuts.get(checkpoint.parent) is some(middle) {
+    shortcut_is_sound(tree, checkpoint.parent, ancestor)
+    shortcut_is_sound(tree, middle, ancestor)
+  }
 }
 
 pub proof fn descent_is_transitive(

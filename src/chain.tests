@@ -1,3 +1,4 @@
+import random
 import ./helpers { branch, sale, tree_of }
 
 test "a checkpoint descends from its own branch only" {
@@ -17,6 +18,20 @@ test "a checkpoint that arrives before its parent joins the chain when the gap i
   expect tree.descendant_at(genesis, 3) is none
   tree.add(line[1])
   expect tree.descendant_at(genesis, 3) == line[2].id
+}
+
+test "descent along long branches doesn't depend on the order of arrival" (seed: Int) {
+  var rng = random.new(seed)
+  trunk = branch(genesis, 40, proposer: 0)
+  fork = rng.below(trunk.size)
+  limb = branch(trunk[fork].id, 20, proposer: 1)
+  var arrivals = trunk + limb
+  rng.shuffle(edit arrivals)
+  tree = tree_of(arrivals)
+  for at, low in trunk {
+    expect tree.descends_from(trunk[39].id, low.id)
+    expect limb.all(high => tree.descends_from(high.id, low.id) == (at <= fork))
+  }
 }
 
 test "the choice between two branches doesn't depend on which came first" {
