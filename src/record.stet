@@ -9,7 +9,11 @@ import ./votes { Link, Vote }
 pub data Standing {
   justified: Map<CheckpointId, Link> = Map(),
   finalized: Map<CheckpointId, Link> = Map(),
-  waiting: List<Link> = [],  // These have two-thirds, but lack a justified source or a checkpoint.
+
+  // Links that have two-thirds, and aren't counted yet. One is parked under its source until that's
+  // justified, and then waits for any checkpoint that's missing.
+  parked: Map<CheckpointId, List<Link>> = Map(),
+  waiting: List<Link> = [],
 }
 
 pub type Record {
@@ -55,11 +59,22 @@ pub spec fn is_counted(standing: Standing, link: Link) -> Bool {
   is_justified(standing, link.target) and (not is_direct(link) or is_final(standing, link.source))
 }
 
-// The links that are waiting have two-thirds, and every other link that does has been counted.
+spec fn is_parked(standing: Standing, link: Link) -> Bool {
+  not is_justified(standing, link.source)
+    and standing.parked.get(link.source) is some(links)
+    and links.has(link)
+}
+
+// The links that are parked or waiting have two-thirds, and every other that does has been counted.
 spec fn is_tracked(standing: Standing, tally: Tally) -> Bool {
   (every link in standing.waiting { is_backed(tally, link) })
+    and (every _, links in standing.parked {
+      every link in links { is_backed(tally, link) }
+    })
     and (every link: Link {
-      if is_backed(tally, link) { standing.waiting.has(link) or is_counted(standing, link) }
+      if is_backed(tally, link) {
+        is_parked(standing, link) or standing.waiting.has(link) or is_counted(standing, link)
+      }
     })
 }
 
@@ -114,6 +129,11 @@ pub fn Record.add_vote(edit self, vote: Vote) -> List<Link> {
   had_two_thirds = @tally.has_two_thirds(vote.link)
   @tally.add(vote)
   if had_two_thirds or not @tally.has_two_thirds(vote.link) { return [] }
+  if not @standing.has_justified(vote.link.source) {
+    @standing.parked.get_or_insert(vote.link.source, []).push(vote.link)
+    return []
+  }
+
   @standing.waiting.push(vote.link)
   @standing.settle(@tree, @tally)
 }
@@ -164,14 +184,16 @@ fn Standing.settle(edit self, tree: Tree, tally: Tally) -> List<Link> {
     link = @waiting.remove(ready)
     @justified[link.target] = link
     if link.target.height == link.source.height + 1 { @finalized[link.source] = link }
+    if @parked.swap_remove(link.target) is some(links) { @waiting += links }
     counted.push(link)
   }
 }
 
 fn Standing.is_ready(self, tree: Tree, link: Link) -> Bool {
-  (link.source == genesis or @justified.has(link.source))
-    and tree.descends_from(link.target, link.source)
+  @has_justified(link.source) and tree.descends_from(link.target, link.source)
 }
+
+fn Standing.has_justified(self, id: CheckpointId) -> Bool { id == genesis or @justified.has(id) }
 
 // A record has the whole history of each checkpoint that it justifies.
 pub proof fn justified_is_rooted(record: Record, id: CheckpointId) {
