@@ -48,7 +48,8 @@ fn accuse_office(tally: Tally, office: OfficeId) -> Accusation? {
   find_offense(tally.votes_by(office))
 }
 
-// Searches one office's votes.
+// Searches one office's votes. In order of height, lawful votes never start lower than the one
+// before, so if any two are an offense, then so are two neighbors.
 fn find_offense(cast: [Vote]) -> Accusation? {
   proved require every a in cast {
     every b in cast { a.office == b.office }
@@ -62,16 +63,22 @@ fn find_offense(cast: [Vote]) -> Accusation? {
     }
   }
 
-  for at, second in cast {
-    invariant every i in 0..at {
-      every j in 0..at { not clash(cast[i].link, cast[j].link) }
+  sorted = cast.sorted_by(vote => vote.link.target.height)
+  for at in 1..sorted.size {
+    invariant every j in 0..min(at, sorted.size) {
+      every i in 0..j { may_follow(sorted[i].link, sorted[j].link) }
     }
 
-    for first in cast[..at] {
-      offense = votes.offense(first.link, second.link) else continue
-      return Accusation { offense, first, second }
-    }
+    (first, second) = (sorted[at - 1], sorted[at])
+    offense = votes.offense(first.link, second.link) else continue
+    return Accusation { offense, first, second }
   }
 
   none
+}
+
+spec fn may_follow(earlier: Link, later: Link) -> Bool {
+  earlier == later
+    or (earlier.source.height <= later.source.height
+      and earlier.target.height < later.target.height)
 }
