@@ -54,6 +54,7 @@ pub fn Network.send<T: Copy + Equal>(edit self, from: OfficeId, take message: T)
 
 // Tries again to send what was lost, or was stopped by an earlier partition.
 pub fn Network.retry<T: Copy + Equal>(edit self) {
+  if @loss == 100 { return }  // Nothing could get through, and the backlog grows every round.
   for rumor in take replace(edit @lost, []) { @spread(rumor) }
 }
 
