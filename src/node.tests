@@ -40,6 +40,13 @@ test "an office moves up through all that one late checkpoint makes final" {
   expect node.head == line[2].id and node.anchor == line[3].id
 }
 
+// This runs out of time if the search walks down to the gap from every height.
+test "an office quickly passes over a long branch whose start is missing" {
+  var node = first_office()
+  node.hear(branch(genesis, 100_000, proposer: 1)[1..])
+  expect node.propose(100_000)[0].parent == genesis
+}
+
 test "an office proposes only what's missing, and votes once in a round" {
   var node = first_office()
   expect node.vote(3) is none
