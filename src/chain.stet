@@ -65,10 +65,15 @@ pub type Tree {
     @checkpoints.get(id) is some(checkpoint) and is_shortcut(@shortcuts, checkpoint.parent, to)
   }
   claim every id, to in @shortcuts { to.height < id.height }
+  claim every id, checkpoint in @checkpoints {
+    if is_rooted(@shortcuts, checkpoint.parent) { @shortcuts.has(id) }
+  }
 
 // Each checkpoint with a whole history has a shortcut to an ancestor. Along a branch they skip 1,
 // 1, 3, 1, 1, 3, 7 … heights, so it takes a logarithmic number of steps to reach any ancestor.
 type Shortcuts = Map<CheckpointId, CheckpointId>
+
+fn is_rooted(shortcuts: Shortcuts, id: CheckpointId) -> Bool { id == genesis or shortcuts.has(id) }
 
 // A shortcut leads to the parent, or to where two more shortcuts lead from there.
 spec fn is_shortcut(shortcuts: Shortcuts, parent: CheckpointId, to: CheckpointId) -> Bool {
@@ -114,20 +119,19 @@ pub fn Tree.add(edit self, take checkpoint: Checkpoint) {
   if @checkpoints.has(id) { return }
   @checkpoints[id] = checkpoint
   @by_height.get_or_insert(id.height, []).push(id)
-  @add_shortcuts(id)
-}
+  if not is_rooted(@shortcuts, @checkpoints[id].parent) { return }
 
-// A checkpoint that fills a gap completes the histories of those above it too.
-fn Tree.add_shortcuts(edit self, added: CheckpointId) {
-  claim identical(@checkpoints, old @checkpoints)
+  // A checkpoint that fills a gap completes the histories of those above it too.
+  var completed: List<CheckpointId> = [id]
+  while completed.pop() is some(next) {
+    invariant every each in completed { @checkpoints.has(each) }
+    invariant every key, kept in @checkpoints {
+      if is_rooted(@shortcuts, kept.parent) { @shortcuts.has(key) or completed.has(key) }
+    }
 
-  var completed: List<CheckpointId> = [added]
-  while completed.pop() is some(id) {
-    parent = @checkpoints[id].parent
-    if parent != genesis and not @shortcuts.has(parent) { return }
-    _ = @shortcuts.get_or_insert(id, shortcut_above(@shortcuts, parent))
-    above = @by_height.get(id.height + 1) else continue
-    completed += above.filter(child => @checkpoints[child].parent == id)
+    _ = @shortcuts.get_or_insert(next, shortcut_above(@shortcuts, @checkpoints[next].parent))
+    above = @by_height.get(next.height + 1) else continue
+    completed += above.filter(child => @checkpoints[child].parent == next)
   }
 }
 
@@ -142,6 +146,11 @@ pub fn Tree.add_all(edit self, other: Tree) {
 
 pub fn Tree.descends_from(self, id: CheckpointId, ancestor: CheckpointId) -> Bool {
   claim result == descends(self, id, ancestor)
+
+  if is_rooted(@shortcuts, ancestor) and not is_rooted(@shortcuts, id) {
+    proof descendants_are_rooted(self, id, ancestor)
+    return false
+  }
 
   var at = id
   while at.height > ancestor.height {
@@ -213,6 +222,16 @@ proof fn shortcut_is_sound(tree: Tree, id: CheckpointId, ancestor: CheckpointId)
       and tree.shortcuts.get(checkpoint.parent) is some(middle) {
     shortcut_is_sound(tree, checkpoint.parent, ancestor)
     shortcut_is_sound(tree, middle, ancestor)
+  }
+}
+
+proof fn descendants_are_rooted(tree: Tree, id: CheckpointId, ancestor: CheckpointId) {
+  require is_rooted(tree.shortcuts, ancestor)
+  decreases id.height
+  claim if descends(tree, id, ancestor) { is_rooted(tree.shortcuts, id) }
+
+  if tree.checkpoints.get(id) is some(checkpoint) {
+    descendants_are_rooted(tree, checkpoint.parent, ancestor)
   }
 }
 
