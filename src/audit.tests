@@ -1,6 +1,8 @@
 import random
 import ./chain { Checkpoint, genesis }
-import ./helpers { branch, free_for_all, model_breaks_a_rule, record_of, roster_of, votes_for }
+import ./helpers {
+  World, branch, free_for_all, model_breaks_a_rule, record_of, roster_of, votes_for,
+}
 import ./model
 
 // A record of three equal offices, in which these voters have made `id` final by way of `child`.
@@ -76,26 +78,29 @@ test "no records show nothing" {
     == Audit { conflict: none, accusations: Map(), accused_weight: 0 }
 }
 
-test "the audit finds every conflict and every offender that trying all pairs does" (seed: Int) {
+fn expect_model_audit(seed: Int) {
   var rng = random.new(seed)
   world = free_for_all(edit rng)
   parts = List.filled_by(2, _ => world.cast.filter(_ => rng.chance(0.9)))
   records = parts.map(cast => record_of(world.weights, world.checkpoints, cast))
   audit = examine(roster_of(world.weights), records)
 
-  tree = records[0].tree
-  finals = records.flat_map(record => record.standing.finalized.keys())
-  has_conflict =
-    finals.any(a => finals.any(b => not tree.descends_from(a, b) and not tree.descends_from(b, a)))
+  cast = parts[0] + parts[1]
+  has_conflict = not model.conflicts(World { ..world, cast }).is_empty()
   expect (audit.conflict is not none) == has_conflict
   if has_conflict { expect 3 * audit.accused_weight >= world.weights.sum() }
 
-  cast = parts[0] + parts[1]
   for office in 0..world.weights.size {
     is_guilty = cast.any(a => a.office == office and cast.any(b => model_breaks_a_rule(a, b)))
     expect audit.accusations.has(office) == is_guilty
   }
 }
+
+test "the audit finds every conflict and every offender that trying all pairs does" (seed: Int) {
+  expect_model_audit(seed)
+}
+
+test "the audit finds a conflict that takes votes from both records" { expect_model_audit(65474) }
 
 test "the conflict doesn't depend on which record holds each vote and checkpoint" {
   var conflicts = 0
