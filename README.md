@@ -79,7 +79,8 @@ in src/simulation.stet, resting on src/audit.stet):
   exactly what the rules say,** counting each office once for a link (src/record.stet,
   src/tally.stet).
 - **Its history ends at a final checkpoint, only ever grows at the end, and never lags:** nothing
-  that's final in its record is built on that end.
+  that's final in its record is built on that end. No round swaps it for an office with another
+  history (src/simulation.stet).
 - **Its titles are what you get from every transfer of that history, in order,** and from no others.
   A transfer changes a title exactly when the seller is the owner and the transfer hasn't been
   decided before (src/titles.stet).
@@ -97,7 +98,7 @@ ties a vote in its name to it.
   plain model's.
 - That offices propose and vote at all, and so make progress: with under a third colluding, two
   rounds on a healed network with no loss decide every transfer. This is tried on random scenarios.
-- That a run never swaps an office for one with another history.
+- That nothing between the rounds swaps an office for one with another history.
 - That proposals and votes go to the branch that the search finds, which transfers go into a batch,
   and whose turn it is. Also the choice between justified checkpoints at one height, and which lower
   checkpoint is shown with a conflict.

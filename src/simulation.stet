@@ -2,7 +2,7 @@
 part proofs/simulation
 
 import ./audit { Audit, Conflict, is_conflict, shows_conflict }
-import ./chain
+import ./chain { CheckpointId, descends }
 import ./combined { is_recorded }
 import ./network { Delivery, Network, Side }
 import ./node { Message, Node, is_vote }
@@ -34,6 +34,18 @@ pub type Simulation {
     @roster == old @roster
       and every office: OfficeId { @nodes.has(office) == (old @nodes).has(office) }
   }
+  // No office takes back a final batch, or is swapped for one with another history.
+  claim every method { keeps_histories(@nodes, old @nodes) }
+
+spec fn keeps_histories(later: Map<OfficeId, Node>, earlier: Map<OfficeId, Node>) -> Bool {
+  every office, was in earlier {
+    later.get(office) is some(now)
+      and chain.extends(now.record.tree, was.record.tree)
+      and every id: CheckpointId {
+        if descends(was.record.tree, was.head, id) { descends(now.record.tree, now.head, id) }
+      }
+  }
+}
 
 spec fn was_sent(sent: [Message], office: OfficeId, link: Link) -> Bool {
   any message in sent { is_vote(message, office, link) }
@@ -188,7 +200,12 @@ fn Simulation.play_round(edit self) {
   @network.retry()
   @deliver()
   @take_turns_proposing()
-  for side in copy @sides { @vote(side) }
+  for side in copy @sides {
+    invariant keeps_histories(@nodes, old @nodes)
+
+    @vote(side)
+  }
+
   @deliver()
 }
 
@@ -229,4 +246,5 @@ fn Simulation.hand_over(edit self, delivery: Delivery<Message>) {
   claim identical(@network.sent, old @network.sent)
 
   @nodes[delivery.to].receive(delivery.message)
+  proof history_is_kept((old @nodes)[delivery.to], @nodes[delivery.to])
 }

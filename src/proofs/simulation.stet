@@ -44,3 +44,14 @@ proof fn seen_conflicts_are_shown(simulation: Simulation, records: [Record]) {
     combined.is_drawn_from(node.record, simulation.roster, records)
   }
 }
+
+proof fn history_is_kept(was: Node, now: Node) {
+  require chain.extends(now.record.tree, was.record.tree)
+    and descends(now.record.tree, now.head, was.head)
+  claim every id: CheckpointId {
+    if descends(was.record.tree, was.head, id) { descends(now.record.tree, now.head, id) }
+  } by {
+    chain.descent_lasts(was.record.tree, now.record.tree, was.head, id)
+    chain.descent_is_transitive(now.record.tree, id, was.head, now.head)
+  }
+}
