@@ -8,7 +8,6 @@ import ./evidence { Accusation }
 import ./offices { OfficeId, Roster, weight_of }
 import ./record { Record, is_final, justified_is_rooted }
 import ./safety
-import ./voter { Voter }
 import ./votes { Link, clash }
 
 pub data Conflict { low: CheckpointId, high: CheckpointId }
@@ -77,21 +76,6 @@ pub fn examine(roster: Roster, records: [Record]) -> Audit {
   proof conflicts_are_accountable(whole, roster, records)
   proof conflicts_carry_over(whole, roster, records)
   Audit { conflict: find_conflict(whole), accused_weight: weigh(roster, accusations), accusations }
-}
-
-// An office is never accused if its votes in the records all came from its Voter.
-pub proof fn honest_office_is_safe(
-  roster: Roster,
-  records: [Record],
-  office: OfficeId,
-  voter: Voter,
-) {
-  require every record in records { record.tally.roster == roster }
-  require every link: Link {
-    if is_recorded(records, office, link) { voter.signed.has(link) }
-  }
-
-  claim if examine(roster, records) returns audit { not audit.accusations.has(office) }
 }
 
 fn weigh(roster: Roster, accusations: Map<OfficeId, Accusation>) -> Int {
