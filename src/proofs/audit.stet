@@ -66,7 +66,6 @@ proof fn conflicts_are_past_the_line(record: Record, finals: [CheckpointId], cou
     }
   } by {
     justified_is_rooted(record, pair.low)
-    justified_is_rooted(record, pair.high)
     if finals.find(pair.low) is some(i)
         and finals.find(pair.high) is some(j)
         and max(i, j) < count {
