@@ -57,6 +57,14 @@ test "a conflict is shown with the nearest final checkpoint below it" {
   expect found?.low == left[1].id and found?.high == right[3].id
 }
 
+test "a conflict is shown with a rival at its own height, whichever record comes first" {
+  (left, right) = (branch(genesis, 4, proposer: 0), branch(genesis, 4, proposer: 2))
+  var records = [backing([0, 1], left), finalizing([1, 2], right, right[2].id, right[3].id)]
+  if each(false, true) { records.reverse() }
+  found = examine(roster_of([1, 1, 1]), records).conflict
+  expect found?.low.height == 3 and found?.high.height == 3
+}
+
 test "an office that has only fallen behind is no conflict" {
   line = branch(genesis, 4)
   audit = examine(roster_of([1, 1, 1]), [
