@@ -97,6 +97,13 @@ fn find_conflict(record: Record) -> Conflict? {
     if is_conflict(record, record, pair) { is_as_low(result, pair) }
   }
 
+  // No other final checkpoint at or below the higher one is nearer to it than the lower one.
+  claim if result is some(found) {
+    every id, _ in record.standing.finalized {
+      id == found.high or id.height <= found.low.height or id.height > found.high.height
+    }
+  }
+
   finals = record.standing.finalized.keys().sorted_by(id => id.height)
   for at in 1..finals.size {
     // Those so far are all on one chain, so no conflict lies among them.
