@@ -112,6 +112,10 @@ fn find_conflict(record: Record) -> Conflict? {
     (low, high) = (finals[at - 1], finals[at])
     if not record.tree.descends_from(high, low) {
       proof conflicts_are_past_the_line(record, finals, at)
+      if finals.get(at + 1) is some(rival) and rival.height == high.height {
+        return Conflict { low: high, high: rival }
+      }
+
       return Conflict { low, high }
     }
   }
