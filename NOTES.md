@@ -9,6 +9,13 @@
 - **Which conflict to show.** If 1a and 2a are final, and so is 4b on another branch from the
   genesis, 2a and 4b are printed. 1a conflicts with 4b too, and would show better how much was
   rewritten.
+- **Colluders and loss.** A colluder's vote always reaches one honest office that voted for the same
+  link. So colluders can make a conflict at `loss 100`, with no partition. That copy could be lost
+  like any other.
+- **A resale that overtakes its sale.** If a partition delays Ada's sale to Bo, Bo's later sale to Cy
+  is refused for good, and Bo ends up as the owner. It could wait for the first sale instead.
+- **Spelling.** Names are compared byte for byte, so José's sale is refused if the accent was typed
+  another way than in the title. They could be normalized first.
 
 ## Rules that must always hold
 1. An honest office is never accused.
@@ -24,9 +31,11 @@
 ## Other rules
 - Exactly two-thirds is enough. Weights are whole numbers from 1, and their total fits in 63 bits.
 - A vote's height is its target's. The same vote sent twice is no offense.
-- The audit reads only the honest offices' records, and checks them once, at the end.
+- The audit reads only the honest offices' records, and checks them once, at the end. It combines
+  them first, so it can report a conflict that no office has heard enough votes to see. An office's
+  titles go by its own record.
 - An offender is accused even if no conflict came of it, with one pair of votes however many it cast.
-  A colluder that broke no rule isn't accused.
+  It's the lowest pair, going by the higher vote. A colluder that broke no rule isn't accused.
 - A conflict is printed whenever there is one. If there are several, it's the lowest, going by the
   higher of its two checkpoints. That's shown with the nearest final checkpoint at or below it.
 - Honest offices take turns to propose first. A later one proposes only if it has heard of no

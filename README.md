@@ -43,7 +43,7 @@ word, and a word that starts with `#` begins a comment.
 | Line | Meaning |
 |-|-|
 | `office NAME WEIGHT` | An honest office. There has to be at least one. |
-| `colluder NAME WEIGHT` | An office that backs every link that an honest office on any of its sides votes for. |
+| `colluder NAME WEIGHT` | An office that backs every link that an honest office on any of its sides votes for. It hands its vote to one such office, whatever the loss. |
 | `parcel NAME OWNER` | A title at the start. |
 | `transfer PARCEL from SELLER to BUYER at OFFICE` | Lodges a sale at an honest office. |
 | `partition A B \| C D` | Splits the network into any number of sides. An honest office is on exactly one, and a colluder on as many as you like. |
@@ -52,7 +52,8 @@ word, and a word that starts with `#` begins a comment.
 | `rounds COUNT` | Runs that many rounds. In round N, offices propose and vote for a checkpoint at height N. |
 
 Every office keeps every vote, so memory grows with the rounds times the square of the offices. Ten
-offices take about 2 s and 0.6 GB for 10,000 rounds, and a hundred take 6 s and 2.2 GB for 500.
+offices take about 1 s and 0.6 GB for 10,000 rounds, and a hundred take 3 s and 2.2 GB for 500. Each
+`partition` line retries all that's held back, so 10,000 of them with no `heal` take about 7 s.
 
 ## What's proved
 These hold for any weights, and for any checkpoints and votes in any order. Those about a run hold
@@ -66,9 +67,9 @@ in src/simulation.stet, resting on src/audit.stet):
 - **Evidence is real.** Each accusation has two votes that were sent in the accused office's name,
   and are the offense that it names. An office is accused whenever honest offices hold two such
   votes between them.
-- **A conflict names a third.** If two checkpoints are final, at one honest office or at two, and
-  the higher isn't built on the lower, the accused hold at least a third of the weight (the argument
-  is in src/safety.stet).
+- **A conflict names a third.** If the honest offices' combined records make two checkpoints final,
+  and the higher isn't built on the lower, the accused hold at least a third of the weight (the
+  argument is in src/safety.stet). No one office need have seen either become final.
 - **A conflict is reported exactly when there is one,** and the exit code is then 1, and otherwise 0
   (src/main.stet). No conflict in the audited records has its higher checkpoint below the one that's
   reported. That none is missed, and that none is lower, suppose that SHA-256 has no collision among
@@ -95,13 +96,16 @@ ties a vote in its name to it.
 ## What's only tested
 - The printed text: that the report shows the titles, the conflict and the evidence that it's given.
   On random scenarios, the command's owners, conflict, evidence and exit code are compared with a
-  plain model's.
+  plain model's. A label is proved to have enough of its hash to tell it from those that it's listed
+  with. That the report lists all that it prints is only tested.
 - That offices propose and vote at all, and so make progress: with under a third colluding, two
   rounds on a healed network with no loss decide every transfer. This is tried on random scenarios.
 - That nothing between the rounds swaps an office for one with another history.
 - That proposals and votes go to the branch that the search finds, which transfers go into a batch,
-  and whose turn it is. Also the choice between justified checkpoints at one height, and which lower
-  checkpoint is shown with a conflict.
+  and whose turn it is. Also the choice between justified checkpoints at one height.
+- Which lower checkpoint is shown with a conflict. The search is proved to give the nearest, but that
+  claim isn't carried through to the run's audit.
+- That time grows in step with the rounds, through partitions and loss (test/long-runs.sh).
 - That a checkpoint's hash covers its parent and its batch.
 - That the network delivers, loses and holds back messages as the scenario says, and what the
   colluders do. Only that it never makes up or alters a message is proved.

@@ -1,5 +1,5 @@
 #!/bin/sh
-# A run's time has to grow in step with its rounds. Each of these takes a second or two, and would
+# A run's time has to grow in step with its rounds. Each of these takes a few seconds, and would
 # take minutes if a round did work for every round before it.
 set -eu
 
