@@ -32,9 +32,10 @@ Build it with `stet build`, which writes tmp/main.
 A checkpoint is shown as its height and the start of its hash, with more digits if another in the
 report, or on that line of a trace, starts the same way.
 
-examples/ also has a double sale, and a partition that honest offices come through. With no file, the scenario is read from standard
-input. `--trace` shows each round, and `--seed N` changes which messages are lost and the order of
-the rest. The exit code is 0 if no final checkpoints conflict, 1 if some do, and 2 for bad input.
+examples/ also has a double sale, and a partition that honest offices come through. With no file,
+the scenario is read from standard input. `--trace` shows each round, and `--seed N` changes which
+messages are lost and the order of the rest. The exit code is 0 if no final checkpoints conflict, 1
+if some do, and 2 for bad input.
 
 ## Scenarios
 Offices, colluders and parcels come first, and the other lines then happen in order. A name is one
