@@ -1,39 +1,45 @@
 # Notes
 
 ## Open questions
-- **Real signatures.** The spec asks for proof of who voted, but names no signature scheme. Here a
-  signature is simulated: inside the program, only the holder of an office's key can make a vote in
-  its name. Printed evidence therefore can't be verified by an outsider.
-- **After a conflict.** The spec doesn't say which history wins, or what an offense costs. Here each
-  office keeps the history that it first saw become final, and an accused office keeps its weight.
-- **Which conflict to show.** If 1a and 2a are final, and so is 4b on another branch from the
-  genesis, 2a and 4b are printed. 1a conflicts with 4b too, and would show better how much was
-  rewritten.
-- **Colluders and loss.** A colluder's vote always reaches one honest office that voted for the same
-  link. So colluders can make a conflict at `loss 100`, with no partition. That copy could be lost
-  like any other.
-- **A resale that overtakes its sale.** If a partition delays Ada's sale to Bo, Bo's later sale to Cy
-  is refused for good, and Bo ends up as the owner. It could wait for the first sale instead.
-- **Spelling.** Names are compared byte for byte, so José's sale is refused if the accent was typed
-  another way than in the title. They could be normalized first.
+- **"By line" in a settlement.** An inquiry lists the transfers that took effect on a parcel "by
+  line". Here the line tells transfers apart, and a list is in the order that they took effect.
+  Sorting it by line would lose a final sale, against rule 8, when a resale was lodged before its
+  sale and took effect after it.
+- **A sale that's lodged twice.** If Ada's sale to Bo is lodged on both sides of a conflict, and Bo
+  sells on to Cy on one, the lists start with different lines. So Bo is a claimant beside Cy, though
+  he sold the parcel. The two lodgings could count as one sale instead.
+- **An award that's lodged before its dispute.** If it's still undecided at the inquiry, it's handed
+  on like any transfer, and can end a dispute that the court never saw. It could be refused instead.
 
 ## Rules that must always hold
-1. An honest office is never accused.
+1. An honest office is never accused or expelled.
 2. Every accusation shows two votes that the office really cast, and that break a voting rule.
-3. If conflicting checkpoints both become final, the combined records name offices that hold at
-   least a third of the weight.
-4. A checkpoint is justified exactly when two-thirds of the weight voted for one link to it from a
-   justified ancestor. It's final exactly when its direct child is justified from it.
-5. Titles come only from final batches.
-6. An office never takes back a batch that it has treated as final.
-7. A parcel only changes hands when its owner is the seller, and no transfer takes effect twice.
+3. If conflicting checkpoints both become final, before or after an expulsion, the combined records
+   name offices that hold at least a third of the weight then in force.
+4. A checkpoint is justified exactly when two-thirds of the weight in force voted for one link to it
+   from a justified ancestor. It's final exactly when its direct child is justified from it. The one
+   that the offices start from, at first or after an expulsion, needs no votes.
+5. Titles come only from final batches. After an expulsion, those may be of several histories.
+6. An office never takes back a batch that it has treated as final, except that an expulsion replaces
+   its history.
+7. A transfer only takes effect when the parcel's owner is the seller, or when it's an award under
+   rule 10. No transfer takes effect twice.
+8. An inquiry loses no final sale and invents none: the buyer is the owner or a claimant afterwards,
+   or sold the parcel on in a final batch.
+9. All honest offices leave an expulsion with the same titles.
+10. A disputed parcel gets an owner only through a final award to one of its claimants.
 
 ## Other rules
 - Exactly two-thirds is enough. Weights are whole numbers from 1, and their total fits in 63 bits.
 - A vote's height is its target's. The same vote sent twice is no offense.
-- The audit reads only the honest offices' records, and checks them once, at the end. It combines
-  them first, so it can report a conflict that no office has heard enough votes to see. An office's
-  titles go by its own record.
+- The audit reads only the honest offices' records, at each inquiry and at the end. It combines them
+  first, so it can report a conflict that no office has heard enough votes to see. An office's titles
+  go by its own record, starting from those that the last expulsion settled.
+- Until an inquiry expels someone, each office keeps the history that it first saw become final, and
+  an accused office keeps its weight.
+- An expulsion hands every honest office each undecided transfer that's been lodged so far, even one
+  that was lodged since the last round.
+- A vote from before an expulsion is never held against an office after it.
 - An offender is accused even if no conflict came of it, with one pair of votes however many it cast.
   It's the lowest pair, going by the higher vote. A colluder that broke no rule isn't accused.
 - A conflict is printed whenever there is one. If there are several, it's the lowest, going by the
@@ -46,4 +52,5 @@
 - A batch has its transfers in the order of their lines. One whose seller isn't the owner at that
   point is refused for good, even if the sale to that seller was only delayed.
 - A transfer on a branch that's given up goes into a later batch.
+- Names are compared byte for byte, so two spellings of José are different people.
 - Sellers don't sign transfers. The office that takes one is trusted to have checked who lodged it.
