@@ -3,7 +3,7 @@ import random
 import ./chain { Checkpoint, CheckpointId, Tree }
 import ./offices { Office, OfficeId, Roster, Weight }
 import ./record { Record }
-import ./titles { Transfer }
+import ./titles { Title, Titles, Transfer }
 import ./votes { Link, SigningKey, Vote }
 
 // The offices are named o0, o1 and so on.
@@ -85,6 +85,11 @@ pub fn free_for_all(edit rng: random.Rng) -> World {
 pub fn sale(number: Int, seller: Str, buyer: Str) -> Transfer {
   Transfer { number, parcel: "mill", seller, buyer }
 }
+
+pub fn award(number: Int, claimant: Str) -> Transfer { sale(number, "", claimant) }
+
+// Titles with no parcel but the mill, and nothing decided.
+pub fn mill(take title: Title) -> Titles { Titles { owners: Map.of_pairs([("mill", title)]) } }
 
 fn random_partition(edit rng: random.Rng, is_colluder: [Bool]) -> Text {
   var sides = List<Text>.filled(rng.between(2, 3), "")

@@ -182,6 +182,17 @@ test "a scenario needs no parcels or rounds" with scenarios {
   })
 }
 
+test "an award that hasn't taken effect is listed with the reason" with scenarios {
+  input = "office a 1\nparcel mill ada\naward mill to bo at a\nrounds 2\naward mill to cy at a"
+  with_tool(() => {
+    expect run_command("", input).stdout.lines()[1..4] == [
+      "  mill  ada",
+      "  - mill awarded to bo (line 3): refused, as bo wasn't a claimant",
+      "  - mill awarded to cy (line 5): not final here",
+    ]
+  })
+}
+
 test "a seed repeats its run, and another seed loses other messages" with scenarios {
   input = "office a 1\noffice b 1\noffice c 1\nloss 30\nrounds 30"
   with_tool(() => {

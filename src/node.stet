@@ -219,19 +219,19 @@ fn Node.tip(self, round: Size) -> CheckpointId {
   @anchor
 }
 
-// Returns the titles after the batches of its final history, given the owners at the genesis.
-pub fn Node.titles(self, opening: Map<Text, Text>) -> Titles {
-  claim last titles.replay(owners, sales) returned replayed
-    and owners == opening
+// Returns the titles after the batches of its final history, given those that it started from.
+pub fn Node.titles(self, opening: Titles) -> Titles {
+  claim last titles.replay(start, sales) returned replayed
+    and start == opening
     and sales == batches(@record.tree, 0, @head)
     and result == replayed
 
   claim titles.follows_from(result, opening, batches(@record.tree, 0, @head))
 
-  // Whoever holds a parcel had it from the start, or bought it in a final checkpoint's history.
-  claim every parcel, owner in result.owners {
-    opening.get(parcel) == owner or any sale in batches(@record.tree, 0, @head) {
-      sale.parcel == parcel and sale.buyer == owner
+  // Whoever holds a parcel had it from the start, or got it in a final checkpoint's history.
+  claim every parcel, title in result.owners {
+    opening.owners.get(parcel) == title or any sale in batches(@record.tree, 0, @head) {
+      sale.parcel == parcel and title == :owned(sale.buyer)
     }
   }
 

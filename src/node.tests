@@ -1,5 +1,5 @@
 import random
-import ./helpers { branch, free_for_all, key_of, roster_of, sale, votes_for }
+import ./helpers { branch, free_for_all, key_of, mill, roster_of, sale, votes_for }
 
 // The first of three equal offices.
 fn first_office() -> Node { Node(roster_of([1, 1, 1]), key_of(0)) }
@@ -13,7 +13,7 @@ fn Node.hear_votes(edit self, source: CheckpointId, target: CheckpointId) {
   for vote in votes_for([1, 2], source, target) { @receive(:vote(vote)) }
 }
 
-fn Node.mill_owner(self) -> Text { @titles(Map.of_pairs([("mill", "ada")])).owners["mill"] }
+fn Node.mill_title(self) -> titles.Title { @titles(mill(:owned("ada"))).owners["mill"] }
 
 test "a sale changes the title when its batch is final, and not when it's only justified" {
   var node = first_office()
@@ -21,13 +21,13 @@ test "a sale changes the title when its batch is final, and not when it's only j
   first = node.propose(1)[0]
   node.hear([first])
   node.hear_votes(genesis, first.id)
-  expect node.anchor == first.id and node.mill_owner() == "ada"
+  expect node.anchor == first.id and node.mill_title() == :owned("ada")
 
   second = node.propose(2)[0]
   expect second.batch.is_empty()
   node.hear([second])
   node.hear_votes(first.id, second.id)
-  expect node.head == first.id and node.mill_owner() == "bo"
+  expect node.head == first.id and node.mill_title() == :owned("bo")
 }
 
 test "an office moves up through all that one late checkpoint makes final" {

@@ -6,7 +6,7 @@ import ./evidence { Accusation }
 import ./offices { OfficeId, Roster }
 import ./scenario { Scenario }
 import ./simulation { Simulation }
-import ./titles { Titles }
+import ./titles { Title, Titles, Transfer }
 import ./votes { Vote }
 
 pub fn render(scenario: Scenario, simulation: Simulation, audit: Audit) -> Text {
@@ -16,7 +16,7 @@ pub fn render(scenario: Scenario, simulation: Simulation, audit: Audit) -> Text 
 
   shown = checkpoints_in(groups.keys(), audit)
   var sections = groups.map((head, group) => {
-    titles = simulation.nodes[group[0]].titles(scenario.owners)
+    titles = simulation.nodes[group[0]].titles(simulation.opening)
     "Final titles at {names(scenario.roster, group)} (checkpoint {head.label(shown)})\n"
       + owner_lines(titles)
       + unapplied_lines(scenario, titles)
@@ -60,8 +60,15 @@ fn names(roster: Roster, group: [OfficeId]) -> Text {
 }
 
 fn owner_lines(titles: Titles) -> Text {
-  rows: List<List<Text>> = titles.owners.map((parcel, owner) => [parcel, owner])
+  rows: List<List<Text>> = titles.owners.map((parcel, title) => [parcel, owner_text(title)])
   unicode.format_table(rows, []).lines().map(line => "  {line}\n").join("")
+}
+
+fn owner_text(title: Title) -> Text {
+  match title {
+    :owned(owner) => owner
+    :disputed(claimants) => "(disputed: {claimants.join(", ")})"
+  }
 }
 
 // Accounts for each of the scenario's transfers that hasn't changed a title.
@@ -71,15 +78,20 @@ fn unapplied_lines(scenario: Scenario, titles: Titles) -> Text {
     :lodge(_, transfer) = step else continue
     status = match titles.outcomes.get(transfer.number) {
       some(:applied) => continue
+      some(:refused) if transfer.is_award() => "refused, as {transfer.buyer} wasn't a claimant"
       some(:refused) => "refused, as {transfer.seller} wasn't the owner"
       none => "not final here"
     }
 
-    sale = "{transfer.parcel} from {transfer.seller} to {transfer.buyer}"
-    lines.add("  - {sale} (line {transfer.number}): {status}\n")
+    lines.add("  - {describe(transfer)} (line {transfer.number}): {status}\n")
   }
 
   lines
+}
+
+fn describe(transfer: Transfer) -> Text {
+  if transfer.is_award() { return "{transfer.parcel} awarded to {transfer.buyer}" }
+  "{transfer.parcel} from {transfer.seller} to {transfer.buyer}"
 }
 
 fn conflict_section(audit: Audit, shown: Set<CheckpointId>) -> Text {

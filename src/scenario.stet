@@ -2,7 +2,7 @@
 // format.
 import ./network { Percent, Side }
 import ./offices { Office, OfficeId, Roster }
-import ./titles { Transfer }
+import ./titles { Title, Transfer }
 
 pub type Step =
   | lodge(office: OfficeId, transfer: Transfer)
@@ -13,7 +13,7 @@ pub type Step =
 pub type Scenario {
   pub readonly roster: Roster = Roster(),
   pub readonly colluders: Set<OfficeId> = Set(),
-  pub readonly owners: Map<Text, Text> = Map(),
+  pub readonly owners: Map<Text, Title> = Map(),
   pub readonly steps: List<Step> = [],
 }
 
@@ -70,7 +70,7 @@ fn Scenario.add_line(edit self, line: Str, number: Int) {
     }
     ["parcel", parcel, owner] => {
       if @owners.has(parcel) { fail mistake("there's already a parcel named {parcel}") }
-      @owners[parcel] = owner
+      @owners[parcel] = :owned(owner)
     }
     else => @steps.push(@read_step(words, number))
   }
@@ -88,18 +88,23 @@ fn Scenario.add_office(edit self, name: Str, digits: Str) {
 // A transfer is numbered by its line.
 fn Scenario.read_step(self, words: [Str], number: Int) -> Step {
   match words {
-    ["transfer", parcel, "from", seller, "to", buyer, "at", name] => {
-      office = @find_office(name)
-      if @colluders.has(office) { fail mistake("{name} is a colluder, and takes no transfers") }
-      if not @owners.has(parcel) { fail mistake("there's no parcel named {parcel}") }
-      :lodge(office, Transfer { number, parcel, seller, buyer })
-    }
+    ["transfer", parcel, "from", seller, "to", buyer, "at", name] =>
+      @read_lodging(name, Transfer { number, parcel, seller, buyer })
+    ["award", parcel, "to", buyer, "at", name] =>
+      @read_lodging(name, Transfer { number, parcel, seller: "", buyer })
     ["partition", _, ..] => :partition(@read_sides(words[1..]))
     ["heal"] => :partition([@everyone()])
     ["loss", percent] => :loss(read_number(percent, "a loss", 0, 100))
     ["rounds", count] => :rounds(read_number(count, "a count of rounds", 0, Int.max_value()))
     else => fail mistake(usage(words[0]))
   }
+}
+
+fn Scenario.read_lodging(self, name: Str, take transfer: Transfer) -> Step {
+  office = @find_office(name)
+  if @colluders.has(office) { fail mistake("{name} is a colluder, and takes no transfers") }
+  if not @owners.has(transfer.parcel) { fail mistake("there's no parcel named {transfer.parcel}") }
+  :lodge(office, transfer)
 }
 
 fn Scenario.read_sides(self, words: [Str]) -> List<Side> {
@@ -139,9 +144,10 @@ table usage(keyword: Str) -> Str {
   "colluder"  => "expected `colluder NAME WEIGHT`"
   "parcel"    => "expected `parcel NAME OWNER`"
   "transfer"  => "expected `transfer PARCEL from SELLER to BUYER at OFFICE`"
+  "award"     => "expected `award PARCEL to NAME at OFFICE`"
   "partition" => "expected `partition OFFICE... | OFFICE...`"
   "heal"      => "expected `heal` by itself"
   "loss"      => "expected `loss PERCENT`"
   "rounds"    => "expected `rounds COUNT`"
-  else        => "expected office, colluder, parcel, transfer, partition, heal, loss or rounds"
+  else        => "expected office, colluder, parcel, transfer, award, partition, heal, loss or rounds"
 }

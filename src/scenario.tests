@@ -11,10 +11,11 @@ test "every kind of line is read, and comments are skipped" {
       loss 15
       rounds 2
       heal
+      award lot#4 to cy at north
       """
   )
   expect scenario.roster.total == 6 and scenario.honest_offices() == [0, 2]
-  expect scenario.owners["lot#4"] == "ada"
+  expect scenario.owners["lot#4"] == :owned("ada")
   expect scenario.steps == [
     :lodge(2, Transfer { number: 7, parcel: "lot#4", seller: "ada", buyer: "bo" }),
     :partition([[0, 1], [1, 2]]),
@@ -22,6 +23,7 @@ test "every kind of line is read, and comments are skipped" {
     :loss(15),
     :rounds(2),
     :partition([[0, 1, 2]]),
+    :lodge(0, Transfer { number: 13, parcel: "lot#4", seller: "", buyer: "cy" }),
   ]
 }
 
@@ -57,4 +59,12 @@ test "a mistake in a step is reported with its line" {
   expect complaint("loss 101") == "line 5: a loss has to be a whole number from 0 to 100"
   expect complaint("rounds -1").starts_with("line 5: a count of rounds has to be")
   expect complaint("vote").starts_with("line 5: expected office, colluder")
+}
+
+test "an award is checked like a transfer" {
+  expect complaint("award mill to b at north") == "line 5: there's no parcel named mill"
+  expect complaint("award lot#4 to b at east") == "line 5: there's no office named east"
+  expect complaint("award lot#4 to b at harbor")
+    == "line 5: harbor is a colluder, and takes no transfers"
+  expect complaint("award lot#4 to b") == "line 5: expected `award PARCEL to NAME at OFFICE`"
 }

@@ -9,6 +9,7 @@ import ./node { Message, Node, is_vote }
 import ./offices { OfficeId, Roster, weight_of }
 import ./record { Record }
 import ./scenario { Scenario }
+import ./titles { Titles }
 import ./votes { Link, SigningKey, clash }
 
 // Each key is either inside an honest office's node or in `colluder_keys`, and can't be copied. So
@@ -17,6 +18,7 @@ pub type Simulation {
   pub readonly roster: Roster,
   pub readonly nodes: Map<OfficeId, Node>,
   pub readonly round: Size = 0,
+  pub readonly opening: Titles,  // The titles that every office's history starts from.
   colluder_keys: Map<OfficeId, SigningKey>,
   sides: List<Side>,
   network: Network<Message>,
@@ -189,6 +191,7 @@ fn Simulation.new(scenario: Scenario, seed: Int) -> Simulation {
   Simulation {
     roster: scenario.roster,
     nodes,
+    opening: Titles { owners: scenario.owners },
     colluder_keys,
     sides: [scenario.everyone()],
     network,

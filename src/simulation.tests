@@ -13,7 +13,10 @@ fn ending_of(text: Str, seed: Int = 1) -> Ending {
 
 // Who owns the mill, according to each honest office.
 fn Ending.owners(self) -> List<Text> {
-  @simulation.nodes.map((_, node) => node.titles(@scenario.owners).owners["mill"])
+  @simulation.nodes.map((_, node) => match node.titles(@simulation.opening).owners["mill"] {
+    :owned(owner) => owner
+    :disputed(claimants) => claimants.join(" or ")
+  })
 }
 
 fn Ending.final_heights(self) -> List<Int> { @simulation.nodes.map((_, node) => node.head.height) }

@@ -1,24 +1,57 @@
 // Who owns each parcel, and how a transfer changes that.
 import json { Json }
 
-// `number` tells apart two sales of one parcel between the same people.
+// `number` tells apart two sales of one parcel between the same people. A court's award has an
+// empty seller.
 pub data Transfer is Json { number: Int, parcel: Text, seller: Text, buyer: Text }
+
+pub fn Transfer.is_award(self) -> Bool { @seller == "" }
+
+pub type Title = owned(Text) | disputed(claimants: List<Text>)
+
+// This person is the owner or a claimant.
+pub spec fn is_holder(title: Title?, person: Text) -> Bool {
+  match title {
+    some(:owned(owner)) => owner == person
+    some(:disputed(claimants)) => claimants.has(person)
+    none => false
+  }
+}
+
+// A sale has to be by the owner, and an award has to be of a disputed parcel to a claimant.
+pub spec fn is_allowed(title: Title?, transfer: Transfer) -> Bool {
+  if transfer.seller == "" {
+    title is some(:disputed(claimants)) and claimants.has(transfer.buyer)
+  } else {
+    title is some(:owned(owner)) and owner == transfer.seller
+  }
+}
 
 pub type Outcome = applied | refused
 
 // The titles after some transfers, and what came of each of those, by its number.
-pub data Titles { owners: Map<Text, Text>, outcomes: Map<Int, Outcome> = Map() }
+pub data Titles { owners: Map<Text, Title>, outcomes: Map<Int, Outcome> = Map() }
+
+fn Titles.allows(self, transfer: Transfer) -> Bool {
+  claim result == is_allowed(@owners.get(transfer.parcel), transfer)
+
+  match @owners.get(transfer.parcel) {
+    some(:owned(owner)) => not transfer.is_award() and owner == transfer.seller
+    some(:disputed(claimants)) => transfer.is_award() and claimants.has(transfer.buyer)
+    none => false
+  }
+}
 
 // Decides a transfer for good. A refused sale isn't kept for later, since it would then take effect
 // if the seller ever bought the parcel back.
 pub fn Titles.apply(edit self, transfer: Transfer) {
   spec is_new = not (old @outcomes).has(transfer.number)
-  spec is_valid = is_new and (old @owners).get(transfer.parcel) == transfer.seller
+  spec is_valid = is_new and is_allowed((old @owners).get(transfer.parcel), transfer)
 
-  // A parcel changes hands exactly when its owner sells it, by a transfer that wasn't seen before.
+  // A parcel changes hands exactly when its title allows a transfer that wasn't seen before.
   claim every parcel: Text {
     if is_valid and parcel == transfer.parcel {
-      @owners.get(parcel) == transfer.buyer
+      @owners.get(parcel) == Title.owned(transfer.buyer)
     } else {
       @owners.get(parcel) == (old @owners).get(parcel)
     }
@@ -33,47 +66,50 @@ pub fn Titles.apply(edit self, transfer: Transfer) {
   claim every number, _ in @outcomes { number == transfer.number or (old @outcomes).has(number) }
 
   if @outcomes.has(transfer.number) { return }
-  if @owners.get(transfer.parcel) == transfer.seller {
-    @owners[transfer.parcel] = transfer.buyer
+  if @allows(transfer) {
+    @owners[transfer.parcel] = :owned(transfer.buyer)
     @outcomes[transfer.number] = :applied
   } else {
     @outcomes[transfer.number] = :refused
   }
 }
 
-// Whether none of the `earlier` transfers has this one's number.
-pub spec fn is_first(earlier: [Transfer], transfer: Transfer) -> Bool {
-  every other in earlier { other.number != transfer.number }
+// Whether this transfer is still undecided after the `earlier` ones.
+pub spec fn is_first(opening: Titles, earlier: [Transfer], transfer: Transfer) -> Bool {
+  not opening.outcomes.has(transfer.number)
+    and every other in earlier { other.number != transfer.number }
 }
 
-// Follows one parcel through a history. It moves each time that its owner sells it, unless that
-// transfer has come up before.
-pub spec fn owner_after(opening: Map<Text, Text>, history: [Transfer], parcel: Text) -> Text? {
-  latest = history.last() else return opening.get(parcel)
+// Follows one parcel through a history. It moves with each transfer that its title allows, unless
+// that transfer has come up before.
+pub spec fn title_after(opening: Titles, history: [Transfer], parcel: Text) -> Title? {
+  latest = history.last() else return opening.owners.get(parcel)
   earlier = history[..history.size - 1]
-  owner = owner_after(opening, earlier, parcel)
-  if latest.parcel == parcel and owner == latest.seller and is_first(earlier, latest) {
-    latest.buyer
+  title = title_after(opening, earlier, parcel)
+  if latest.parcel == parcel and is_allowed(title, latest) and is_first(opening, earlier, latest) {
+    Title.owned(latest.buyer)
   } else {
-    owner
+    title
   }
 }
 
 // What came of the transfer with this number. It's decided the first time that it comes up.
-pub spec fn outcome_after(opening: Map<Text, Text>, history: [Transfer], number: Int) -> Outcome? {
-  claim (result is none) == every transfer in history { transfer.number != number }
+pub spec fn outcome_after(opening: Titles, history: [Transfer], number: Int) -> Outcome? {
+  claim (result is none)
+    == (not opening.outcomes.has(number)
+      and every transfer in history { transfer.number != number })
 
-  latest = try history.last()
+  latest = history.last() else return opening.outcomes.get(number)
   earlier = history[..history.size - 1]
   if outcome_after(opening, earlier, number) is some(outcome) { return outcome }
   if latest.number != number { return none }
-  if owner_after(opening, earlier, latest.parcel) == latest.seller { :applied } else { :refused }
+  if is_allowed(title_after(opening, earlier, latest.parcel), latest) { :applied } else { :refused }
 }
 
 // These are the titles after every transfer in the history, in order, and no others.
-pub spec fn follows_from(titles: Titles, opening: Map<Text, Text>, history: [Transfer]) -> Bool {
+pub spec fn follows_from(titles: Titles, opening: Titles, history: [Transfer]) -> Bool {
   (every parcel: Text {
-    titles.owners.get(parcel) == owner_after(opening, history, parcel)
+    titles.owners.get(parcel) == title_after(opening, history, parcel)
   })
     and (every number: Int {
       titles.outcomes.get(number) == outcome_after(opening, history, number)
@@ -81,17 +117,18 @@ pub spec fn follows_from(titles: Titles, opening: Map<Text, Text>, history: [Tra
 }
 
 // Returns the titles after these transfers, in order.
-pub fn replay(opening: Map<Text, Text>, transfers: [Transfer]) -> Titles {
+pub fn replay(opening: Titles, transfers: [Transfer]) -> Titles {
   claim follows_from(result, opening, transfers)
 
   // No parcel vanishes, and nobody gets one except by one of these transfers.
-  claim every parcel: Text { result.owners.has(parcel) == opening.has(parcel) }
-  claim every parcel, owner in result.owners {
-    opening.get(parcel) == owner
-      or any transfer in transfers { transfer.parcel == parcel and transfer.buyer == owner }
+  claim every parcel: Text { result.owners.has(parcel) == opening.owners.has(parcel) }
+  claim every parcel, title in result.owners {
+    opening.owners.get(parcel) == title or any transfer in transfers {
+      transfer.parcel == parcel and title == :owned(transfer.buyer)
+    }
   }
 
-  var titles = Titles { owners: opening }
+  var titles = opening
   for at, transfer in transfers {
     invariant follows_from(titles, opening, transfers[..at])
 
