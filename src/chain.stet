@@ -8,8 +8,10 @@ import ./titles { Transfer }
 // Names a checkpoint. The height is part of the name, so a vote can be judged without its chain.
 pub data CheckpointId is Json { height: Size, digest: [u8; 32] }
 
-// The root of every chain. It has no batch, and is final from the start.
-pub const genesis = CheckpointId { height: 0, digest: [0; 32] }
+// The root of a chain has no batch, and is final from the start. Each expulsion makes a new one.
+pub fn root_at(height: Size) -> CheckpointId { CheckpointId { height, digest: [0; 32] } }
+
+pub const genesis = root_at(0)
 
 // A short form for people, such as "3:9f3c2a1b". `shown` has the ids that are printed with it.
 pub fn CheckpointId.label(self, shown: Set<CheckpointId>) -> Text {
@@ -51,6 +53,7 @@ pub fn Checkpoint.new(
 // The checkpoints that one office has received. They may arrive in any order, so a parent may be
 // missing. A checkpoint descends from nothing beyond such a gap until it's filled.
 pub type Tree {
+  pub readonly root: CheckpointId,
   pub readonly checkpoints: Map<CheckpointId, Checkpoint> = Map(),
   by_height: Map<Size, List<CheckpointId>> = Map(),
   shortcuts: Shortcuts = Map(),
@@ -66,14 +69,16 @@ pub type Tree {
   }
   claim every id, to in @shortcuts { to.height < id.height }
   claim every id, checkpoint in @checkpoints {
-    if is_rooted(@shortcuts, checkpoint.parent) { @shortcuts.has(id) }
+    if is_rooted(@root, @shortcuts, checkpoint.parent) { @shortcuts.has(id) }
   }
 
 // Each checkpoint with a whole history has a shortcut to an ancestor. Along a branch they skip 1,
 // 1, 3, 1, 1, 3, 7 … heights, so it takes a logarithmic number of steps to reach any ancestor.
 type Shortcuts = Map<CheckpointId, CheckpointId>
 
-fn is_rooted(shortcuts: Shortcuts, id: CheckpointId) -> Bool { id == genesis or shortcuts.has(id) }
+fn is_rooted(root: CheckpointId, shortcuts: Shortcuts, id: CheckpointId) -> Bool {
+  id == root or shortcuts.has(id)
+}
 
 // A shortcut leads to the parent, or to where two more shortcuts lead from there.
 spec fn is_shortcut(shortcuts: Shortcuts, parent: CheckpointId, to: CheckpointId) -> Bool {
@@ -87,7 +92,7 @@ fn shortcut_above(shortcuts: Shortcuts, parent: CheckpointId) -> CheckpointId {
   if parent.height - middle.height == middle.height - far.height { far } else { parent }
 }
 
-pub fn Tree.new() -> Tree { Tree {} }
+pub fn Tree.new(root: CheckpointId = genesis) -> Tree { Tree { root } }
 
 // Whether following parents from `id` leads to `ancestor`. A checkpoint descends from itself.
 pub spec fn descends(tree: Tree, id: CheckpointId, ancestor: CheckpointId) -> Bool {
@@ -99,14 +104,15 @@ pub spec fn descends(tree: Tree, id: CheckpointId, ancestor: CheckpointId) -> Bo
   descends(tree, checkpoint.parent, ancestor)
 }
 
-// Whether `later` has every checkpoint that `earlier` has.
+// Whether `later` has the root and every checkpoint that `earlier` has.
 pub spec fn extends(later: Tree, earlier: Tree) -> Bool {
-  every id, checkpoint in earlier.checkpoints { later.checkpoints.get(id) == checkpoint }
+  later.root == earlier.root
+    and every id, checkpoint in earlier.checkpoints { later.checkpoints.get(id) == checkpoint }
 }
 
 // The same, going only by their ids.
 pub spec fn has_ids(later: Tree, earlier: Tree) -> Bool {
-  every id, _ in earlier.checkpoints { later.checkpoints.has(id) }
+  later.root == earlier.root and every id, _ in earlier.checkpoints { later.checkpoints.has(id) }
 }
 
 pub fn Tree.add(edit self, take checkpoint: Checkpoint) {
@@ -119,14 +125,14 @@ pub fn Tree.add(edit self, take checkpoint: Checkpoint) {
   if @checkpoints.has(id) { return }
   @checkpoints[id] = checkpoint
   @by_height.get_or_insert(id.height, []).push(id)
-  if not is_rooted(@shortcuts, @checkpoints[id].parent) { return }
+  if not is_rooted(@root, @shortcuts, @checkpoints[id].parent) { return }
 
   // A checkpoint that fills a gap completes the histories of those above it too.
   var completed: List<CheckpointId> = [id]
   while completed.pop() is some(next) {
     invariant every each in completed { @checkpoints.has(each) }
     invariant every key, kept in @checkpoints {
-      if is_rooted(@shortcuts, kept.parent) { @shortcuts.has(key) or completed.has(key) }
+      if is_rooted(@root, @shortcuts, kept.parent) { @shortcuts.has(key) or completed.has(key) }
     }
 
     _ = @shortcuts.get_or_insert(next, shortcut_above(@shortcuts, @checkpoints[next].parent))
@@ -147,7 +153,7 @@ pub fn Tree.add_all(edit self, other: Tree) {
 pub fn Tree.descends_from(self, id: CheckpointId, ancestor: CheckpointId) -> Bool {
   claim result == descends(self, id, ancestor)
 
-  if is_rooted(@shortcuts, ancestor) and not is_rooted(@shortcuts, id) {
+  if is_rooted(@root, @shortcuts, ancestor) and not is_rooted(@root, @shortcuts, id) {
     proof descendants_are_rooted(self, id, ancestor)
     return false
   }
@@ -226,9 +232,9 @@ proof fn shortcut_is_sound(tree: Tree, id: CheckpointId, ancestor: CheckpointId)
 }
 
 proof fn descendants_are_rooted(tree: Tree, id: CheckpointId, ancestor: CheckpointId) {
-  require is_rooted(tree.shortcuts, ancestor)
+  require is_rooted(tree.root, tree.shortcuts, ancestor)
   decreases id.height
-  claim if descends(tree, id, ancestor) { is_rooted(tree.shortcuts, id) }
+  claim if descends(tree, id, ancestor) { is_rooted(tree.root, tree.shortcuts, id) }
 
   if tree.checkpoints.get(id) is some(checkpoint) {
     descendants_are_rooted(tree, checkpoint.parent, ancestor)
@@ -287,9 +293,10 @@ pub spec fn agree(ours: Tree, theirs: Tree) -> Bool {
 
 // A tree that has a checkpoint's whole history has each ancestor that another tree knows of.
 pub proof fn descent_is_shared(ours: Tree, theirs: Tree, id: CheckpointId, ancestor: CheckpointId) {
-  require agree(ours, theirs) and descends(ours, id, ancestor) and descends(theirs, id, genesis)
+  require agree(ours, theirs) and descends(ours, id, ancestor) and descends(theirs, id, theirs.root)
+  require ancestor.height >= theirs.root.height
   decreases id.height
-  claim descends(theirs, id, ancestor) and descends(theirs, ancestor, genesis)
+  claim descends(theirs, id, ancestor) and descends(theirs, ancestor, theirs.root)
 
   if id != ancestor and ours.checkpoints.get(id) is some(checkpoint) {
     descent_is_shared(ours, theirs, checkpoint.parent, ancestor)

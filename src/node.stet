@@ -2,7 +2,7 @@
 // messages, and returns the ones that it wants sent. It has to be given its own messages too.
 //
 // Time is in rounds, and round N makes the checkpoint at height N.
-import ./chain { Checkpoint, CheckpointId, batches, descends, genesis }
+import ./chain { Checkpoint, CheckpointId, batches, descends }
 import ./offices { OfficeId, Roster }
 import ./pool { Pool }
 import ./record { Record, is_counted, is_direct, is_final, is_justified }
@@ -19,24 +19,24 @@ pub spec fn is_vote(message: Message, office: OfficeId, link: Link) -> Bool {
 pub type Node {
   pub readonly office: OfficeId,
   pub readonly record: Record,
-  pub readonly head: CheckpointId = genesis,    // The latest final checkpoint of its history.
-  pub readonly anchor: CheckpointId = genesis,  // The justified checkpoint that it builds on.
+  pub readonly head: CheckpointId,    // The latest final checkpoint of its history.
+  pub readonly anchor: CheckpointId,  // The justified checkpoint that it builds on.
   voter: Voter,
-  pool: Pool = Pool(),
+  pool: Pool,
 }
   claim is_final(@record.standing, @head)
-  claim descends(@record.tree, @head, genesis) and descends(@record.tree, @anchor, @head)
+  claim descends(@record.tree, @head, @record.tree.root) and descends(@record.tree, @anchor, @head)
   // It never lags: nothing that's final in its record is built on its head.
   claim is_head_current(@record, @head, [])
   // It builds on the highest justified checkpoint that extends its history.
   claim is_justified(@record.standing, @anchor) and is_anchor_highest(@record, @head, @anchor, [])
   // It only signs in its own name, which never changes.
   claim @voter.office() == @office
-  claim every method {
+  claim every method except [start_afresh] {
     @office == old @office and @record.tally.roster == old @record.tally.roster
   }
   // An office never takes back a final batch: its history only grows at the end.
-  claim every method {
+  claim every method except [start_afresh] {
     descends(@record.tree, @head, old @head) and chain.extends(@record.tree, old @record.tree)
   }
 
@@ -77,7 +77,30 @@ pub fn Node.new(take roster: Roster, take key: SigningKey) -> Node {
   claim result.office == old key.office and result.record.tally.roster == old roster
   claim result.record.tally.votes.is_empty()
 
-  Node { office: key.office, record: Record(roster), voter: Voter(key) }
+  root = chain.root_at(roster.since)
+  Node {
+    office: key.office,
+    record: Record(roster),
+    head: root,
+    anchor: root,
+    voter: Voter(key),
+    pool: Pool(root),
+  }
+}
+
+// Gives up its history after an expulsion. Its voter still remembers what it has signed.
+pub fn Node.start_afresh(edit self, take roster: Roster, undecided: [Transfer]) {
+  require roster.total > 0
+  claim @office == old @office and @signed() == (old self).signed()
+  claim @record.tally.roster == old roster and @record.tally.votes.is_empty()
+  claim @head == chain.root_at(old roster.since)
+
+  root = chain.root_at(roster.since)
+  @record = Record(roster)
+  @head = root
+  @anchor = root
+  @pool = Pool(root)
+  for transfer in undecided { @pool.add(transfer) }
 }
 
 // Messages may come in any order, and more than once.
@@ -101,7 +124,7 @@ pub fn Node.receive(edit self, message: Message) {
     :vote(vote) => @record.add_vote(vote)
   }
 
-  proof chain.descent_lasts(old @record.tree, @record.tree, @head, genesis)
+  proof chain.descent_lasts(old @record.tree, @record.tree, @head, @record.tree.root)
   proof chain.descent_lasts(old @record.tree, @record.tree, @anchor, @head)
   proof record.ancestry_is_settled(old @record, @record.tree, @head)
   for at, link in links {
@@ -117,7 +140,7 @@ pub fn Node.receive(edit self, message: Message) {
     proof chain.descendants_are_inherited(@record.tree, before, @head)
   }
 
-  proof chain.descent_is_transitive(@record.tree, genesis, old @head, @head)
+  proof chain.descent_is_transitive(@record.tree, @record.tree.root, old @head, @head)
 }
 
 // Moves up to a link that has just justified its target, unless it's outside this office's history.
@@ -223,17 +246,18 @@ fn Node.tip(self, round: Size) -> CheckpointId {
 pub fn Node.titles(self, opening: Titles) -> Titles {
   claim last titles.replay(start, sales) returned replayed
     and start == opening
-    and sales == batches(@record.tree, 0, @head)
+    and sales == batches(@record.tree, @record.tree.root.height, @head)
     and result == replayed
 
-  claim titles.follows_from(result, opening, batches(@record.tree, 0, @head))
+  claim titles.follows_from(result, opening, batches(@record.tree, @record.tree.root.height, @head))
 
   // Whoever holds a parcel had it from the start, or got it in a final checkpoint's history.
   claim every parcel, title in result.owners {
-    opening.owners.get(parcel) == title or any sale in batches(@record.tree, 0, @head) {
-      sale.parcel == parcel and title == :owned(sale.buyer)
-    }
+    opening.owners.get(parcel) == title
+      or any sale in batches(@record.tree, @record.tree.root.height, @head) {
+        sale.parcel == parcel and title == :owned(sale.buyer)
+      }
   }
 
-  titles.replay(opening, @record.tree.transfers_between(genesis, @head))
+  titles.replay(opening, @record.tree.transfers_between(@record.tree.root, @head))
 }

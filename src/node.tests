@@ -1,4 +1,5 @@
 import random
+import ./chain { genesis }
 import ./helpers { branch, free_for_all, key_of, mill, roster_of, sale, votes_for }
 
 // The first of three equal offices.
@@ -112,6 +113,24 @@ test "an office keeps its history when a conflicting one becomes final" {
   node.hear_votes(theirs[2].id, theirs[3].id)
   expect node.record.standing.finalized.has(theirs[2].id)
   expect node.head == ours[0].id and node.anchor == ours[1].id
+}
+
+test "an office that starts afresh builds on the new root, by the weights that are left" {
+  var node = first_office()
+  node.receive(:transfer(sale(1, "ada", "bo")))
+  node.hear(node.propose(5))
+  expect node.vote(5) is not none
+
+  node.start_afresh(roster_of([1, 1, 1]).without([1, 2], since: 5), [sale(2, "ada", "cy")])
+  expect node.head == CheckpointId { height: 5, digest: [0; 32] }
+  for round in 6..=7 {
+    proposed = node.propose(round)
+    expect proposed.size == 1
+    node.hear(proposed)
+    if node.vote(round) is some(vote) { node.receive(:vote(vote)) }
+  }
+
+  expect node.head.height == 6 and node.mill_title() == :owned("cy")
 }
 
 test "whatever an office hears, and whenever it's asked, its votes are lawful" (seed: Int) {

@@ -3,10 +3,14 @@
 // An office's position in the roster.
 pub type OfficeId = Size
 
-pub type Weight = Int where it >= 1
+pub type Weight = Int where it >= 0  // Only an expelled office weighs nothing.
 pub data Office { name: Text, weight: Weight }
 
-pub type Roster { pub readonly offices: List<Office> = [], pub readonly total: Int = 0 }
+pub type Roster {
+  pub readonly offices: List<Office> = [],
+  pub readonly total: Int = 0,
+  pub readonly since: Size = 0,  // How many rounds had been played when it came into force.
+}
   claim @total == @offices.sum(office => office.weight)
 
 pub data TooHeavy {}
@@ -17,6 +21,22 @@ pub fn Roster.new() -> Roster { Roster {} }
 pub fn Roster.add(edit self, take office: Office) {
   @total = @total.checked_add(office.weight) else fail TooHeavy {}
   @offices.push(office)
+}
+
+// The roster that's in force after an expulsion. The expelled keep their places, since a
+// checkpoint's hash covers its proposer's position.
+pub fn Roster.without(self, expelled: [OfficeId], since: Size) -> Roster {
+  claim result.since == since and result.offices.size == @offices.size
+  claim every id, office in result.offices {
+    office.name == @offices[id].name
+      and office.weight == if expelled.has(id) { 0 } else { @offices[id].weight }
+  }
+
+  offices = List.filled_by(@offices.size, id => {
+    if expelled.has(id) { Office { ..@offices[id], weight: 0 } } else { @offices[id] }
+  })
+
+  Roster { total: offices.sum(office => office.weight), offices, since }
 }
 
 pub fn Roster.find(self, name: Str) -> OfficeId? {

@@ -13,3 +13,9 @@ test "the total may be as large as an Int, but no larger" {
   expect roster.add(Office { name: "extra", weight: 1 }) fails TooHeavy {}
   expect roster.offices.size == 2
 }
+
+test "an expelled office keeps its place, and its weight leaves the total" {
+  roster = roster_of([5, 2, 1, 4]).without([0], since: 3).without([3], since: 7)
+  expect roster.total == 3 and roster.is_two_thirds(2)
+  expect roster.find("o2") == 2 and roster.since == 7
+}

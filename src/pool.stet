@@ -3,13 +3,13 @@ import ./chain { CheckpointId, Tree, genesis }
 import ./titles { Transfer }
 
 pub type Pool {
-  tip: CheckpointId = genesis,
+  tip: CheckpointId,
   heard: Set<Int> = Set(),
   included: Map<Int, Int> = Map(),      // How often each number comes up on the way to `tip`.
   waiting: Map<Int, Transfer> = Map(),  // Those that are heard of, and aren't included.
 }
 
-pub fn Pool.new() -> Pool { Pool {} }
+pub fn Pool.new(root: CheckpointId = genesis) -> Pool { Pool { tip: root } }
 
 // News of a transfer can come after its batch.
 pub fn Pool.add(edit self, transfer: Transfer) {

@@ -1,12 +1,13 @@
 // One office's record: the checkpoints and votes that it has received, and which checkpoints those
 // justify and make final. The answer doesn't depend on the order in which they came.
-import ./chain { Checkpoint, CheckpointId, Tree, descends, genesis }
+import ./chain { Checkpoint, CheckpointId, Tree, descends, root_at }
 import ./offices { OfficeId, Roster }
 import ./tally { Tally, has_voted, is_backed }
 import ./votes { Link, Vote }
 
-// Each justified or final checkpoint is kept with the link that made it so. The genesis needs none.
+// Each justified or final checkpoint is kept with the link that made it so. The root needs none.
 pub data Standing {
+  root: CheckpointId,
   justified: Map<CheckpointId, Link> = Map(),
   finalized: Map<CheckpointId, Link> = Map(),
 
@@ -19,8 +20,9 @@ pub data Standing {
 pub type Record {
   pub readonly tree: Tree,
   pub readonly tally: Tally,
-  pub readonly standing: Standing = Standing {},
+  pub readonly standing: Standing,
 }
+  claim @tree.root == root_at(@tally.roster.since) and @standing.root == @tree.root
   // Nothing is justified or final without the votes for it, and nothing that has them is left out.
   claim is_earned(@standing, @tree, @tally)
   claim every link: Link {
@@ -29,11 +31,11 @@ pub type Record {
   claim is_tracked(@standing, @tally)
 
 pub spec fn is_justified(standing: Standing, id: CheckpointId) -> Bool {
-  id == genesis or standing.justified.has(id)
+  id == standing.root or standing.justified.has(id)
 }
 
 pub spec fn is_final(standing: Standing, id: CheckpointId) -> Bool {
-  id == genesis or standing.finalized.has(id)
+  id == standing.root or standing.finalized.has(id)
 }
 
 // Two-thirds voted for the link, and it leads from a justified checkpoint to a descendant of it.
@@ -80,7 +82,8 @@ spec fn is_tracked(standing: Standing, tally: Tally) -> Bool {
 
 // Whatever was justified or final still is.
 pub spec fn keeps_all(later: Standing, earlier: Standing) -> Bool {
-  (every id, _ in earlier.justified { later.justified.has(id) })
+  later.root == earlier.root
+    and (every id, _ in earlier.justified { later.justified.has(id) })
     and (every id, _ in earlier.finalized { later.finalized.has(id) })
 }
 
@@ -97,7 +100,8 @@ pub spec fn explains(links: [Link], later: Standing, earlier: Standing) -> Bool 
 pub fn Record.new(take roster: Roster) -> Record {
   require roster.total > 0
 
-  Record { tree: Tree(), tally: Tally(roster) }
+  root = root_at(roster.since)
+  Record { tree: Tree(root), tally: Tally(roster), standing: Standing { root } }
 }
 
 // Returns the links that now justify their targets, and didn't before.
@@ -193,23 +197,23 @@ fn Standing.is_ready(self, tree: Tree, link: Link) -> Bool {
   @has_justified(link.source) and tree.descends_from(link.target, link.source)
 }
 
-fn Standing.has_justified(self, id: CheckpointId) -> Bool { id == genesis or @justified.has(id) }
+fn Standing.has_justified(self, id: CheckpointId) -> Bool { id == @root or @justified.has(id) }
 
 // A record has the whole history of each checkpoint that it justifies.
 pub proof fn justified_is_rooted(record: Record, id: CheckpointId) {
   require is_justified(record.standing, id)
   decreases id.height
-  claim descends(record.tree, id, genesis)
+  claim descends(record.tree, id, record.tree.root)
 
   if record.standing.justified.get(id) is some(link) {
     justified_is_rooted(record, link.source)
-    chain.descent_is_transitive(record.tree, genesis, link.source, id)
+    chain.descent_is_transitive(record.tree, record.tree.root, link.source, id)
   }
 }
 
 // So checkpoints that arrive later give it no new ancestors.
 pub proof fn ancestry_is_settled(record: Record, later: Tree, ancestor: CheckpointId) {
-  require chain.extends(later, record.tree)
+  require chain.extends(later, record.tree) and ancestor.height >= later.root.height
   claim every id: CheckpointId {
     if is_justified(record.standing, id) and descends(later, id, ancestor) {
       descends(record.tree, id, ancestor)

@@ -1,4 +1,5 @@
 import random
+import ./chain { genesis }
 import ./helpers { branch, free_for_all, record_of, roster_of, votes_for }
 import ./model
 

@@ -1,5 +1,5 @@
 // The proof that conflicting finality takes offenses by a third of the weight. Nothing here runs.
-import ./chain { CheckpointId, descends, genesis }
+import ./chain { CheckpointId, descends }
 import ./evidence { is_offender }
 import ./offices { OfficeId, weight_of }
 import ./record { Record, is_final, is_justified }
@@ -28,7 +28,7 @@ proof fn clashing_links(combined: Tally, ours: Tally, a: Link, theirs: Tally, b:
 // Once `low` is final in our record, whatever their record justifies at that height or above
 // descends from it, unless a third of the weight has offended. The two records may be the same.
 //
-// The proof follows the links that justify `high` down toward the genesis. If they never land on
+// The proof follows the links that justify `high` down toward the root. If they never land on
 // `low`, one of them ends at the height of `low` or of its child, or else spans them both.
 pub proof fn finality_is_accountable(
   combined: Tally,
