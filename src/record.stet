@@ -3,6 +3,7 @@
 import ./chain { Checkpoint, CheckpointId, Tree, descends, root_at }
 import ./offices { OfficeId, Roster }
 import ./tally { Tally, has_voted, is_backed }
+import ./titles { Transfer }
 import ./votes { Link, Vote }
 
 // Each justified or final checkpoint is kept with the link that made it so. The root needs none.
@@ -170,6 +171,20 @@ pub fn Record.add_all(edit self, other: Record) {
 
     _ = @add_vote(vote)
   }
+}
+
+// Returns the transfers of each final history that isn't the start of another.
+pub fn Record.final_histories(self) -> List<List<Transfer>> {
+  @final_tips().map(tip => @tree.transfers_between(@tree.root, tip))
+}
+
+fn Record.final_tips(self) -> List<CheckpointId> {
+  var tips = List<CheckpointId>()
+  for id in @standing.finalized.keys().sorted_by(each => -each.height) {
+    if not tips.any(tip => @tree.descends_from(tip, id)) { tips.push(id) }
+  }
+
+  tips
 }
 
 // Counts the waiting links that are ready, which may make others ready in turn, and returns them.

@@ -1,6 +1,6 @@
 import random
 import ./chain { genesis }
-import ./helpers { branch, free_for_all, record_of, roster_of, votes_for }
+import ./helpers { branch, free_for_all, record_of, roster_of, sale, votes_for }
 import ./model
 
 test "a checkpoint is final once its direct child is justified from it" {
@@ -33,6 +33,15 @@ test "a link from an unjustified source, or across branches, counts for nothing"
   standing = record_of([1], left + right, cast).standing
   expect standing.justified.keys() == [left[0].id]
   expect not standing.finalized.has(left[0].id)
+}
+
+test "each final history is listed once, as far as it's final" {
+  sales = List.filled_by(4, number => sale(number, "ada", "bo"))
+  trunk = Checkpoint(genesis, 0, [sales[0]])
+  (left, right) = (Checkpoint(trunk.id, 0, [sales[1]]), Checkpoint(trunk.id, 0, [sales[2]]))
+  all = [trunk, left, right, Checkpoint(left.id, 0, [sales[3]]), Checkpoint(right.id, 0, [])]
+  record = record_of([1], all, all.flat_map(each => votes_for([0], each.parent, each.id)))
+  expect record.final_histories() == [[sales[0], sales[1]], [sales[0], sales[2]]]
 }
 
 type Arrival = checkpoint(Checkpoint) | vote(Vote)

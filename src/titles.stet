@@ -137,3 +137,17 @@ pub fn replay(opening: Titles, transfers: [Transfer]) -> Titles {
 
   titles
 }
+
+// Returns the transfers of a history that take effect on each parcel, in order.
+pub fn deeds_by_parcel(opening: Titles, history: [Transfer]) -> Map<Text, List<Transfer>> {
+  var titles = copy opening, deeds = Map<Text, List<Transfer>>()
+  for transfer in history {
+    if not titles.outcomes.has(transfer.number) and titles.allows(transfer) {
+      deeds.get_or_insert(transfer.parcel, []).push(transfer)
+    }
+
+    titles.apply(transfer)
+  }
+
+  deeds
+}
