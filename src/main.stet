@@ -25,7 +25,7 @@ fn read_scenario(file: cli.File?) -> Scenario {
   scenario.parse(text) catch e { fail BadInput { message: e.text() } }
 }
 
-// Exits with 1 if finality conflicts, and with 2 if the scenario or an option is wrong.
+// Exits with 1 if finality ever conflicted, and with 2 if the scenario or an option is wrong.
 fn main() -> u8 {
   // The exit code says whether finality conflicts in the one run that was played.
   claim simulation.play.calls.size <= 1
@@ -55,5 +55,6 @@ fn main() -> u8 {
 
   findings = played.audit()
   Console.print(report.render(plan, played, findings).trim_suffix("\n"))
-  if findings.conflict is none { 0 } else { 1 }
+  had_conflict = played.inquiries.any(inquiry => inquiry.findings.conflict is not none)
+  if had_conflict or findings.conflict is not none { 1 } else { 0 }
 }

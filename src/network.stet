@@ -67,6 +67,13 @@ pub fn Network.deliver(edit self) -> List<Delivery<T>> {
   deliveries
 }
 
+// Drops every message that's on its way. The partition and the loss carry on.
+pub fn Network.drop_all(edit self) {
+  @arriving.clear()
+  @lost.clear()
+  @blocked.clear()
+}
+
 fn Network.spread<T: Copy + Equal>(edit self, take rumor: Rumor<T>) {
   proved require @sent.has(rumor.message)
 

@@ -26,6 +26,22 @@ test "when everything is lost, only the sender hears a message" {
   expect network.recipients() == [1]
 }
 
+test "dropped messages never arrive, and the partition carries on" {
+  var network = Network<Text>.new([0, 1, 2], seed: 1)
+  network.partition([[0, 1], [2]])
+  network.send(0, "held back")
+  network.set_loss(100)
+  network.send(0, "lost")
+  network.set_loss(0)
+  network.drop_all()
+  network.send(2, "news")
+  expect network.recipients() == [2]
+
+  network.partition([[0, 1, 2]])
+  network.retry()
+  expect network.recipients() == [0, 1]
+}
+
 test "copies are lost about as often as was asked" {
   loss: Percent = each(10, 50, 90)
   var network = Network<Text>.new(List.filled_by(10_001, office => office), seed: 1)

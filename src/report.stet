@@ -1,11 +1,11 @@
-// Puts the end of a simulation into words: the final titles, any conflict, and the evidence.
+// Puts a simulation into words: its inquiries, the final titles, any conflict, and the evidence.
 import unicode
 import ./audit { Audit }
 import ./chain { CheckpointId }
 import ./evidence { Accusation }
 import ./offices { OfficeId, Roster }
 import ./scenario { Scenario }
-import ./simulation { Simulation }
+import ./simulation { Inquiry, Simulation }
 import ./titles { Title, Titles, Transfer }
 import ./votes { Vote }
 
@@ -14,8 +14,11 @@ pub fn render(scenario: Scenario, simulation: Simulation, audit: Audit) -> Text 
   var groups = Map<CheckpointId, List<OfficeId>>()
   for office, node in simulation.nodes { groups.get_or_insert(node.head, []).push(office) }
 
-  shown = checkpoints_in(groups.keys(), audit)
-  var sections = groups.map((head, group) => {
+  var shown = Set.of(groups.keys() + checkpoints_in(audit))
+  for inquiry in simulation.inquiries { shown.extend(checkpoints_in(inquiry.findings)) }
+
+  var sections = simulation.inquiries.map(inquiry => inquiry_section(inquiry, shown))
+  sections += groups.map((head, group) => {
     titles = simulation.nodes[group[0]].titles(simulation.opening)
     "Final titles at {names(scenario.roster, group)} (checkpoint {head.label(shown)})\n"
       + owner_lines(titles)
@@ -23,13 +26,13 @@ pub fn render(scenario: Scenario, simulation: Simulation, audit: Audit) -> Text 
   })
 
   sections.push(conflict_section(audit, shown))
-  sections.push(evidence_section(scenario.roster, audit, shown))
+  sections.push(evidence_section(simulation.roster, audit, shown))
   sections.join("\n")
 }
 
-// Every checkpoint that the report names.
-fn checkpoints_in(heads: [CheckpointId], audit: Audit) -> Set<CheckpointId> {
-  var ids = Set.of(heads)
+// Every checkpoint that an audit names.
+fn checkpoints_in(audit: Audit) -> List<CheckpointId> {
+  var ids = List<CheckpointId>()
   if audit.conflict is some(conflict) { ids.extend([conflict.low, conflict.high]) }
   for _, accusation in audit.accusations {
     for vote in [accusation.first, accusation.second] {
@@ -57,6 +60,22 @@ pub fn progress(roster: Roster, simulation: Simulation) -> Text {
 
 fn names(roster: Roster, group: [OfficeId]) -> Text {
   group.map(office => roster.offices[office].name).join(", ")
+}
+
+fn inquiry_section(inquiry: Inquiry, shown: Set<CheckpointId>) -> Text {
+  (roster, findings) = (inquiry.roster, inquiry.findings)
+  var section = "Inquiry at line {inquiry.line}\n"
+    + conflict_section(findings, shown)
+    + evidence_section(roster, findings, shown)
+  if findings.accusations.is_empty() { return section }
+
+  section.add("Expelled: {names(roster, findings.accusations.keys())}. ")
+  section.add("The total weight is now {roster.total - findings.accused_weight}.\n")
+  for dispute in inquiry.disputes {
+    section.add("Disputed: {dispute.parcel} ({dispute.claimants.join(", ")})\n")
+  }
+
+  section
 }
 
 fn owner_lines(titles: Titles) -> Text {

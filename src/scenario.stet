@@ -9,6 +9,7 @@ pub type Step =
   | partition(List<Side>)  // An honest office is on one side, and a colluder on any number.
   | loss(Percent)
   | rounds(Int)
+  | inquiry(line: Int)
 
 pub type Scenario {
   pub readonly roster: Roster = Roster(),
@@ -96,6 +97,7 @@ fn Scenario.read_step(self, words: [Str], number: Int) -> Step {
     ["heal"] => :partition([@everyone()])
     ["loss", percent] => :loss(read_number(percent, "a loss", 0, 100))
     ["rounds", count] => :rounds(read_number(count, "a count of rounds", 0, Int.max_value()))
+    ["inquiry"] => :inquiry(number)
     else => fail mistake(usage(words[0]))
   }
 }
@@ -149,5 +151,6 @@ table usage(keyword: Str) -> Str {
   "heal"      => "expected `heal` by itself"
   "loss"      => "expected `loss PERCENT`"
   "rounds"    => "expected `rounds COUNT`"
-  else        => "expected office, colluder, parcel, transfer, award, partition, heal, loss or rounds"
+  "inquiry"   => "expected `inquiry` by itself"
+  else        => "expected office, colluder, parcel, transfer, award, partition, heal, loss, rounds or inquiry"
 }

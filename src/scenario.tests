@@ -12,6 +12,7 @@ test "every kind of line is read, and comments are skipped" {
       rounds 2
       heal
       award lot#4 to cy at north
+      inquiry
       """
   )
   expect scenario.roster.total == 6 and scenario.honest_offices() == [0, 2]
@@ -24,6 +25,7 @@ test "every kind of line is read, and comments are skipped" {
     :rounds(2),
     :partition([[0, 1, 2]]),
     :lodge(0, Transfer { number: 13, parcel: "lot#4", seller: "", buyer: "cy" }),
+    :inquiry(14),
   ]
 }
 
@@ -58,6 +60,7 @@ test "a mistake in a step is reported with its line" {
     == "line 5: a side has no offices"
   expect complaint("loss 101") == "line 5: a loss has to be a whole number from 0 to 100"
   expect complaint("rounds -1").starts_with("line 5: a count of rounds has to be")
+  expect complaint("inquiry north") == "line 5: expected `inquiry` by itself"
   expect complaint("vote").starts_with("line 5: expected office, colluder")
 }
 

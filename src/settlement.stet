@@ -45,7 +45,7 @@ fn claimants(rivals: [List<Transfer>]) -> List<Text> {
 }
 
 fn settle_outcomes(opening: Titles, histories: [List<Transfer>]) -> Map<Int, Outcome> {
-  var outcomes = opening.outcomes
+  var outcomes = copy opening.outcomes
   for history in histories {
     for number, outcome in titles.replay(opening, history).outcomes {
       if outcomes.get(number) != :applied { outcomes[number] = outcome }

@@ -9,8 +9,17 @@ import ./node { Message, Node, is_vote }
 import ./offices { OfficeId, Roster, weight_of }
 import ./record { Record }
 import ./scenario { Scenario }
-import ./titles { Titles }
+import ./settlement
+import ./titles { Dispute, Titles, Transfer }
 import ./votes { Link, SigningKey, clash }
+
+// An audit in the middle of a run. Those that it accused were expelled.
+pub type Inquiry {
+  pub readonly line: Int,
+  pub readonly roster: Roster,  // The one that was in force when it began.
+  pub readonly findings: Audit,
+  pub readonly disputes: List<Dispute> = [],  // Those that its expulsion left, if it made one.
+}
 
 // Each key is either inside an honest office's node or in `colluder_keys`, and can't be copied. So
 // nothing here can vote in an honest office's name.
@@ -19,6 +28,8 @@ pub type Simulation {
   pub readonly nodes: Map<OfficeId, Node>,
   pub readonly round: Size = 0,
   pub readonly opening: Titles,  // The titles that every office's history starts from.
+  pub readonly inquiries: List<Inquiry> = [],
+  lodged: List<Transfer> = [],  // Those that `opening` hasn't decided.
   colluder_keys: Map<OfficeId, SigningKey>,
   sides: List<Side>,
   network: Network<Message>,
@@ -33,11 +44,15 @@ pub type Simulation {
   }
   claim every message in @network.sent { is_genuine(@nodes, message) }
   claim every method {
-    @roster == old @roster
-      and every office: OfficeId { @nodes.has(office) == (old @nodes).has(office) }
+    every office: OfficeId { @nodes.has(office) == (old @nodes).has(office) }
   }
-  // No office takes back a final batch, or is swapped for one with another history.
-  claim every method { keeps_histories(@nodes, old @nodes) }
+  // Outside an expulsion, no office takes back a final batch, or is swapped for one with another
+  // history.
+  claim every method except [inquire, expel] {
+    @roster == old @roster
+      and identical(@opening, old @opening)
+      and keeps_histories(@nodes, old @nodes)
+  }
 
 spec fn keeps_histories(later: Map<OfficeId, Node>, earlier: Map<OfficeId, Node>) -> Bool {
   every office, was in earlier {
@@ -75,7 +90,8 @@ pub fn play(scenario: Scenario, seed: Int, after_round: fn(Simulation)) -> Simul
   var simulation = Simulation(scenario, seed)
   for step in scenario.steps {
     match step {
-      :lodge(office, transfer) => simulation.network.send(office, :transfer(transfer))
+      :lodge(office, transfer) => simulation.lodge(office, transfer)
+      :inquiry(line) => simulation.inquire(line)
       :loss(percent) => simulation.network.set_loss(percent)
       :partition(sides) => {
         simulation.sides = sides
@@ -196,6 +212,33 @@ fn Simulation.new(scenario: Scenario, seed: Int) -> Simulation {
     sides: [scenario.everyone()],
     network,
   }
+}
+
+fn Simulation.lodge(edit self, office: OfficeId, transfer: Transfer) {
+  @lodged.push(transfer)
+  @network.send(office, :transfer(transfer))
+}
+
+fn Simulation.inquire(edit self, line: Int) {
+  var inquiry = Inquiry { line, roster: @roster, findings: @audit() }
+  if not inquiry.findings.accusations.is_empty() {
+    @expel(inquiry.findings.accusations.keys())
+    inquiry.disputes = @opening.disputes()
+  }
+
+  @inquiries.push(inquiry)
+}
+
+// Settles the titles, and starts every honest office afresh from them, without the accused.
+fn Simulation.expel(edit self, accused: [OfficeId]) {
+  whole = combined.combine(@roster, @nodes.map((_, node) => node.record))
+  @opening = settlement.settle(@opening, whole.final_histories())
+  @lodged.retain(transfer => not @opening.outcomes.has(transfer.number))
+
+  @roster = @roster.without(accused, since: @round)
+  @colluder_keys.retain((office, _) => not accused.has(office))
+  @network.drop_all()
+  for _, edit node in @nodes { node.start_afresh(@roster, @lodged) }
 }
 
 fn Simulation.play_round(edit self) {

@@ -32,6 +32,15 @@ pub type Outcome = applied | refused
 // The titles after some transfers, and what came of each of those, by its number.
 pub data Titles { owners: Map<Text, Title>, outcomes: Map<Int, Outcome> = Map() }
 
+pub data Dispute { parcel: Text, claimants: List<Text> }
+
+pub fn Titles.disputes(self) -> List<Dispute> {
+  @owners.filter_map((parcel, title) => {
+    :disputed(claimants) = title else return none
+    Dispute { parcel, claimants }
+  })
+}
+
 fn Titles.allows(self, transfer: Transfer) -> Bool {
   claim result == is_allowed(@owners.get(transfer.parcel), transfer)
 
