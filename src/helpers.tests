@@ -54,7 +54,12 @@ pub fn record_of(weights: [Weight], checkpoints: [Checkpoint], cast: [Vote]) -> 
   record
 }
 
-pub data World { weights: List<Weight>, checkpoints: List<Checkpoint>, cast: List<Vote> }
+pub data World {
+  weights: List<Weight>,
+  checkpoints: List<Checkpoint>,
+  cast: List<Vote>,
+  root: CheckpointId = chain.genesis,
+}
 
 // A small branching chain, and votes that follow no rule.
 pub fn free_for_all(edit rng: random.Rng) -> World {
@@ -138,6 +143,42 @@ pub fn close_scenario(seed: Int) -> Text {
   lines.push("transfer mill from p0 to p1 at n0\ntransfer mill from p0 to p2 at south")
   lines.push("rounds {rng.below(2)}\nloss {rng.between(20, 60)}\nrounds {rng.between(1, 2)}")
   lines.join("\n")
+}
+
+// The colluders x, y and z take turns to back both sides. Each outweighs all who are left when the
+// one before is expelled, so one conflict can follow another.
+pub fn inquiry_scenario(seed: Int) -> Text {
+  var rng = random.new(seed)
+  var honest = List.filled_by(rng.between(2, 4), office => "o{office}")
+  var lines: List<Text> = ["parcel mill p0", "parcel barn p0"]
+  lines += ["colluder x 18", "colluder y 6", "colluder z 2"]
+  lines += honest.map(name => "office {name} 1")
+  rng.shuffle(edit lines)
+  for colluder in ["x", "y", "z"] {
+    for _ in 0..rng.between(1, 2) {
+      rng.shuffle(edit honest)
+      sides = honest.chunks(rng.between(1, 2)).map(side => "{side.join(" ")} {colluder}")
+      lines.push("partition {sides.join(" | ")}")
+      lines.push("loss {[0, 0, 0, 30, 60, 100][rng.below(6)]}")
+      for _ in 0..rng.between(1, 14) { lines.push(random_step(edit rng, honest)) }
+      lines.push("rounds {[0, 1, 2, 2, 2, 3][rng.below(6)]}")
+    }
+
+    if rng.chance(0.85) { lines.push("inquiry") }
+  }
+
+  lines.join("\n")
+}
+
+fn random_step(edit rng: random.Rng, honest: [Text]) -> Text {
+  parcel = if rng.chance(0.8) { "mill" } else { "barn" }
+  ending = "to p{rng.below(3)} at {honest[rng.below(honest.size)]}"
+  match rng.below(20) {
+    0 => "inquiry"
+    1..=2 => "rounds 1"
+    3..=7 => "award {parcel} {ending}"
+    else => "transfer {parcel} from p{[0, 0, 1, 2][rng.below(4)]} {ending}"
+  }
 }
 
 // Whether one office cast both votes, and `a` is at the same height as `b` or spans it.

@@ -1,6 +1,8 @@
-// The spec's sentences on finality, worked out from scratch from the checkpoints and the votes.
-import ./chain { CheckpointId, genesis }
+// The spec's sentences on finality, worked out from scratch from the checkpoints and the votes, and
+// then the rules on titles.
+import ./chain { CheckpointId }
 import ./helpers { World }
+import ./titles { Transfer }
 import ./votes { Link }
 
 fn parent_of(world: World, id: CheckpointId) -> CheckpointId? {
@@ -20,7 +22,7 @@ pub fn justifies(world: World, link: Link) -> Bool {
 }
 
 pub fn is_justified(world: World, id: CheckpointId) -> Bool {
-  id == genesis or world.cast.any(vote => vote.link.target == id and justifies(world, vote.link))
+  id == world.root or world.cast.any(vote => vote.link.target == id and justifies(world, vote.link))
 }
 
 pub fn is_final(world: World, id: CheckpointId) -> Bool {
@@ -31,12 +33,69 @@ pub fn is_final(world: World, id: CheckpointId) -> Bool {
   })
 }
 
+fn final_ids(world: World) -> List<CheckpointId> {
+  world.checkpoints.map(checkpoint => checkpoint.id).filter(id => is_final(world, id))
+}
+
 // Each pair of final checkpoints on different branches, with the lower one first.
 pub fn conflicts(world: World) -> List<(CheckpointId, CheckpointId)> {
-  finals = world.checkpoints.map(checkpoint => checkpoint.id).filter(id => is_final(world, id))
+  finals = final_ids(world)
   finals.flat_map(high => {
     finals
       .filter(low => low != high and low.height <= high.height and not is_above(world, high, low))
       .map(low => (low, high))
   })
+}
+
+// The transfers on the way to `id`, oldest first.
+pub fn history(world: World, id: CheckpointId) -> List<Transfer> {
+  if id == world.root { return [] }
+  checkpoint = world.checkpoints.first_where(each => each.id == id) else panic("a gap")
+  history(world, checkpoint.parent) + checkpoint.batch
+}
+
+// A parcel with one holder is owned, and one with several is disputed.
+pub data Book {
+  holders: Map<Text, List<Text>>,
+  done: List<Transfer> = [],
+  decided: Set<Int> = Set(),
+}
+
+pub fn Book.after(self, transfers: [Transfer]) -> Book {
+  var book = self
+  for transfer in transfers {
+    if book.decided.has(transfer.number) { panic("a transfer came up to be decided again") }
+    book.decided.add(transfer.number)
+    holders = book.holders[transfer.parcel]
+    is_good_award = transfer.seller == "" and holders.size > 1 and holders.has(transfer.buyer)
+    if is_good_award or holders == [transfer.seller] {
+      book.holders[transfer.parcel] = [transfer.buyer]
+      book.done.push(transfer)
+    }
+  }
+
+  book
+}
+
+pub fn Book.after_each_final_history(self, world: World) -> List<Book> {
+  final_ids(world).map(id => @after(history(world, id)))
+}
+
+pub fn Book.settled(self, endings: [Book]) -> Book {
+  var book = self
+  for parcel, _ in @holders {
+    lists = endings.map(ending => ending.done[@done.size..].filter(each => each.parcel == parcel))
+    starts = lists.flat_map(list => List.filled_by(list.size, size => list[..size].list()))
+    buyers = lists
+      .filter(list => not starts.has(list))
+      .filter_map(list => list.last().map(each => "{each.buyer}"))
+    if not buyers.is_empty() { book.holders[parcel] = Set.of(buyers).keys().sorted() }
+  }
+
+  for ending in endings {
+    book.decided.add_all(ending.decided)
+    for transfer in ending.done { book.done.push_unique(transfer) }
+  }
+
+  book
 }

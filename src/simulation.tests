@@ -1,5 +1,5 @@
 import ./chain { genesis }
-import ./helpers { random_scenario }
+import ./helpers { inquiry_scenario, random_scenario }
 import ./titles { Transfer }
 
 data Ending { scenario: Scenario, simulation: Simulation, audit: Audit }
@@ -141,4 +141,54 @@ test "the random scenarios reach conflicts, and offenses of both kinds" {
   offenses = audits.flat_map(found => found.accusations.map((_, accusation) => accusation.offense))
   expect audits.count(found => found.conflict is not none) >= 10
   expect offenses.has(:double_vote) and offenses.has(:spanning_vote)
+}
+
+test "an inquiry that accuses nobody changes no later round" (seed: Int) {
+  (start, rest) = (random_scenario(seed), "loss 30\nrounds 2\nheal\nrounds 2")
+  asked = ending_of("{start}\ninquiry\n{rest}", seed)
+  if not asked.simulation.inquiries[0].findings.accusations.is_empty() { return }
+
+  unasked = ending_of("{start}\n{rest}", seed)
+  for office, node in asked.simulation.nodes {
+    expect node.record == unasked.simulation.nodes[office].record
+  }
+}
+
+test "an expelled office votes no more, whichever sides name it" {
+  sides = each("north harbor | south harbor", "north south | harbor", "north south harbor")
+  ending = ending_of(double_sale(1, 1, colluder: 1) + "inquiry\npartition {sides}\nrounds 3")
+  for _, node in ending.simulation.nodes { expect node.record.tally.votes_by(2).is_empty() }
+}
+
+test "an award that's lodged just before an expulsion reaches every office, whatever the loss" {
+  steps = "loss 100\naward mill to cy at south\ninquiry\nrounds 2"
+  expect ending_of(double_sale(2, 1, colluder: 3) + steps).owners() == ["cy", "bo or cy"]
+}
+
+test "once under a third is left colluding, a healed network decides every transfer" (seed: Int) {
+  ending = ending_of(inquiry_scenario(seed) + "\ninquiry\nheal\nloss 0\nrounds 2", seed)
+  roster = ending.simulation.roster
+  colluding = ending.scenario.colluders.keys().sum(office => roster.offices[office].weight)
+  if 3 * colluding >= roster.total { return }
+
+  lodged = ending.scenario.steps.count(step => step is :lodge(_, _))
+  for _, node in ending.simulation.nodes {
+    expect node.head.height == ending.simulation.round - 1
+    expect node.titles(ending.simulation.opening).outcomes.size == lodged
+  }
+}
+
+test "the random inquiries reach repeated conflicts, disputes and awards that take effect" {
+  var repeats = 0, disputes = 0, awards = 0
+  for seed in 0..200 {
+    ending = ending_of(inquiry_scenario(seed), seed)
+    (inquiries, outcomes) = (ending.simulation.inquiries, ending.simulation.opening.outcomes)
+    if inquiries.count(inquiry => inquiry.findings.conflict is not none) > 1 { repeats += 1 }
+    if inquiries.any(inquiry => not inquiry.disputes.is_empty()) { disputes += 1 }
+    awards += ending.scenario.steps.count(step => {
+      step is :lodge(_, lodged) and lodged.is_award() and outcomes.get(lodged.number) == :applied
+    })
+  }
+
+  expect repeats >= 10 and disputes >= 10 and awards >= 10
 }
