@@ -8,9 +8,9 @@ import ./network { Delivery, Network, Side }
 import ./node { Message, Node, is_vote }
 import ./offices { OfficeId, Roster, weight_of }
 import ./record { Record }
-import ./scenario { Scenario }
+import ./scenario { Scenario, Step }
 import ./settlement
-import ./titles { Dispute, Titles, Transfer }
+import ./titles { Dispute, Titles }
 import ./votes { Link, SigningKey, clash }
 
 // An audit in the middle of a run. Those that it accused were expelled.
@@ -29,7 +29,6 @@ pub type Simulation {
   pub readonly round: Size = 0,
   pub readonly opening: Titles,  // The titles that every office's history starts from.
   pub readonly inquiries: List<Inquiry> = [],
-  lodged: List<Transfer> = [],  // Those that `opening` hasn't decided.
   colluder_keys: Map<OfficeId, SigningKey>,
   sides: List<Side>,
   network: Network<Message>,
@@ -88,10 +87,10 @@ pub fn play(scenario: Scenario, seed: Int, after_round: fn(Simulation)) -> Simul
   claim result.is_of(scenario)
 
   var simulation = Simulation(scenario, seed)
-  for step in scenario.steps {
+  for at, step in scenario.steps {
     match step {
-      :lodge(office, transfer) => simulation.lodge(office, transfer)
-      :inquiry(line) => simulation.inquire(line)
+      :lodge(office, transfer) => simulation.network.send(office, :transfer(transfer))
+      :inquiry(line) => simulation.inquire(line, scenario.steps[..at])
       :loss(percent) => simulation.network.set_loss(percent)
       :partition(sides) => {
         simulation.sides = sides
@@ -214,15 +213,10 @@ fn Simulation.new(scenario: Scenario, seed: Int) -> Simulation {
   }
 }
 
-fn Simulation.lodge(edit self, office: OfficeId, transfer: Transfer) {
-  @lodged.push(transfer)
-  @network.send(office, :transfer(transfer))
-}
-
-fn Simulation.inquire(edit self, line: Int) {
+fn Simulation.inquire(edit self, line: Int, earlier: [Step]) {
   var inquiry = Inquiry { line, roster: @roster, findings: @audit() }
   if not inquiry.findings.accusations.is_empty() {
-    @expel(inquiry.findings.accusations.keys())
+    @expel(inquiry.findings.accusations.keys(), earlier)
     inquiry.disputes = @opening.disputes()
   }
 
@@ -230,15 +224,18 @@ fn Simulation.inquire(edit self, line: Int) {
 }
 
 // Settles the titles, and starts every honest office afresh from them, without the accused.
-fn Simulation.expel(edit self, accused: [OfficeId]) {
+fn Simulation.expel(edit self, accused: [OfficeId], earlier: [Step]) {
   whole = combined.combine(@roster, @nodes.map((_, node) => node.record))
   @opening = settlement.settle(@opening, whole.final_histories())
-  @lodged.retain(transfer => not @opening.outcomes.has(transfer.number))
+  undecided = earlier.filter_map(step => {
+    :lodge(_, transfer) = step else return none
+    if @opening.outcomes.has(transfer.number) { none } else { transfer }
+  })
 
   @roster = @roster.without(accused, since: @round)
   @colluder_keys.retain((office, _) => not accused.has(office))
   @network.drop_all()
-  for _, edit node in @nodes { node.start_afresh(@roster, @lodged) }
+  for _, edit node in @nodes { node.start_afresh(@roster, undecided) }
 }
 
 fn Simulation.play_round(edit self) {
