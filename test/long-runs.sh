@@ -73,4 +73,21 @@ office a 1
 rounds 400000
 END
 
+play 'an inquiry settles two long histories' 1 '^Disputed: mill \(a20000, b20000\)$' <<END
+office a 1
+office b 1
+colluder x 1
+parcel mill a0
+partition a x | b x
+transfer mill from a0 to b0 at b
+$(seq 20000 | awk '{
+  print "transfer mill from a" $1 - 1 " to a" $1 " at a"
+  print "transfer mill from b" $1 - 1 " to b" $1 " at b\nrounds 1"
+}')
+rounds 1
+inquiry
+heal
+rounds 30000
+END
+
 exit $failed

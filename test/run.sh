@@ -32,3 +32,21 @@ expect_count 1 '^CONFLICT'
 expect_count 10 '^  c[0-9]+ \(weight 2\)'
 expect_count 0 '^  [ab][0-9]+ \(weight'
 expect_count 1 '^The accused hold 20 of the total weight of 40\.$'
+
+# An inquiry then expels the ten, and a court awards half of the parcels.
+{
+  echo inquiry
+  seq 1000 | sed 's/.*/award lot& to dev at a2/'
+  echo 'rounds 2'
+} >> scenario.txt
+
+code=0
+"$PROGRAM" scenario.txt > out || code=$?
+
+[ "$code" = 1 ] || { echo "expected exit code 1 after the inquiry, but got $code"; exit 1; }
+expect_count 1 '^Expelled: c1, .*, c10\. The total weight is now 20\.$'
+expect_count 2000 '^Disputed: lot[0-9]+ \(cy, dev\)$'
+expect_count 1 '^Final titles'
+expect_count 1000 '^  lot[0-9]+ +dev$'
+expect_count 1000 '^  lot[0-9]+ +\(disputed: cy, dev\)$'
+expect_count 1 '^No office is accused\.$'
