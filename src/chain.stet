@@ -142,6 +142,7 @@ pub fn Tree.add(edit self, take checkpoint: Checkpoint) {
 }
 
 pub fn Tree.add_all(edit self, other: Tree) {
+  require other.root == @root
   claim extends(self, old self) and has_ids(self, other)
   claim every id, kept in @checkpoints {
     other.checkpoints.get(id) == kept or (old @checkpoints).get(id) == kept

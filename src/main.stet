@@ -27,12 +27,15 @@ fn read_scenario(file: cli.File?) -> Scenario {
 
 // Exits with 1 if finality ever conflicted, and with 2 if the scenario or an option is wrong.
 fn main() -> u8 {
-  // The exit code says whether finality conflicts in the one run that was played.
+  // The exit code says whether finality conflicts in the one run that was played, at an inquiry or
+  // at the end.
   claim simulation.play.calls.size <= 1
   claim if result == 1 { simulation.play returned _ }
   claim every simulation.play(_, _, _) returned run {
-    (result == 1 and run.has_conflict())
-      or (result == 0 and not (run.has_conflict() and run.has_no_collision()))
+    (result == 1 and (run.has_conflict() or any held in run.inquiries { held.has_conflict() }))
+      or (result == 0
+        and not (run.has_conflict() and run.has_no_collision())
+        and every held in run.inquiries { not (held.has_conflict() and held.has_no_collision()) })
   }
 
   // The audit that's put into words is that run's, and accuses none of the scenario's honest
@@ -40,6 +43,13 @@ fn main() -> u8 {
   claim before report.render(shown_plan, _, shown) {
     (last simulation.Simulation.audit returned found and identical(found, shown))
       and every office, _ in shown.accusations { shown_plan.colluders.has(office) }
+  }
+
+  // Nor does any inquiry that's put into words.
+  claim before report.render(shown_plan, run, _) {
+    every held in run.inquiries {
+      every office, _ in held.findings.accusations { shown_plan.colluders.has(office) }
+    }
   }
 
   options = cli.read<Options>("finality") catch e { return cli.report(e) }

@@ -26,11 +26,7 @@ pub fn Roster.add(edit self, take office: Office) {
 // The roster that's in force after an expulsion. The expelled keep their places, since a
 // checkpoint's hash covers its proposer's position.
 pub fn Roster.without(self, expelled: [OfficeId], since: Size) -> Roster {
-  claim result.since == since and result.offices.size == @offices.size
-  claim every id, office in result.offices {
-    office.name == @offices[id].name
-      and office.weight == if expelled.has(id) { 0 } else { @offices[id].weight }
-  }
+  claim result.since == since and is_without(result, self, id => expelled.has(id))
 
   offices = List.filled_by(@offices.size, id => {
     if expelled.has(id) { Office { ..@offices[id], weight: 0 } } else { @offices[id] }
@@ -53,4 +49,12 @@ pub fn Roster.is_two_thirds(self, weight: Int) -> Bool {
 pub spec fn weight_of(roster: Roster, is_counted: fn(OfficeId) -> Bool) -> Int {
   range_list(0, roster.offices.size)
     .sum(id => if is_counted(id) { roster.offices[id].weight } else { 0 })
+}
+
+// The two rosters have the same offices, except that the expelled weigh nothing in the later one.
+pub spec fn is_without(later: Roster, earlier: Roster, is_expelled: fn(OfficeId) -> Bool) -> Bool {
+  later.offices.size == earlier.offices.size and every id, office in earlier.offices {
+    later.offices[id].name == office.name
+      and later.offices[id].weight == if is_expelled(id) { 0 } else { office.weight }
+  }
 }

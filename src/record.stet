@@ -179,8 +179,22 @@ pub fn Record.final_histories(self) -> List<List<Transfer>> {
 }
 
 fn Record.final_tips(self) -> List<CheckpointId> {
+  claim every tip in result {
+    @standing.finalized.has(tip) and descends(@tree, tip, @tree.root)
+  }
+
+  claim every id, _ in @standing.finalized {
+    any tip in result { descends(@tree, tip, id) }
+  }
+
   var tips = List<CheckpointId>()
-  for id in @standing.finalized.keys().sorted_by(each => -each.height) {
+  highest_first = @standing.finalized.keys().sorted_by(id => -id.height)
+  for at, id in highest_first {
+    invariant every done in highest_first[..at] {
+      any tip in tips { descends(@tree, tip, done) }
+    }
+
+    proof justified_is_rooted(self, id)
     if not tips.any(tip => @tree.descends_from(tip, id)) { tips.push(id) }
   }
 

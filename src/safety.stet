@@ -2,7 +2,7 @@
 import ./chain { CheckpointId, descends }
 import ./evidence { is_offender }
 import ./offices { OfficeId, weight_of }
-import ./record { Record, is_final, is_justified }
+import ./record { Record, is_final, is_justified, justified_is_rooted }
 import ./tally { Tally, has_voted, includes, is_backed, weight_for }
 import ./votes { Link, clash }
 
@@ -44,6 +44,7 @@ pub proof fn finality_is_accountable(
   claim descends(theirs.tree, high, low) or a_third_offended(combined)
 
   if high != low and theirs.standing.justified.get(high) is some(link) {
+    justified_is_rooted(theirs, link.source)
     if link.source.height >= low.height {
       finality_is_accountable(combined, ours, low, theirs, link.source)
       if descends(theirs.tree, link.source, low) {

@@ -6,7 +6,7 @@ import ./chain { CheckpointId, descends }
 import ./combined { is_recorded }
 import ./network { Delivery, Network, Side }
 import ./node { Message, Node, is_vote }
-import ./offices { OfficeId, Roster, weight_of }
+import ./offices { OfficeId, Roster, is_without, weight_of }
 import ./record { Record }
 import ./scenario { Scenario, Step }
 import ./settlement
@@ -19,6 +19,27 @@ pub type Inquiry {
   pub readonly roster: Roster,  // The one that was in force when it began.
   pub readonly findings: Audit,
   pub readonly disputes: List<Dispute> = [],  // Those that its expulsion left, if it made one.
+  records: ProofOnly<List<Record>>,           // What the honest offices held then.
+}
+  // A conflict names a third of the weight then in force, and is reported exactly when there is
+  // one.
+  claim @findings.accused_weight == weight_of(@roster, office => @findings.accusations.has(office))
+  claim every pair: Conflict {
+    if shows_conflict(@roster, @records, pair) { 3 * @findings.accused_weight >= @roster.total }
+  }
+  claim if @findings.conflict is some(found) { shows_conflict(@roster, @records, found) }
+  claim if combined.has_no_collision(@records) {
+    audit.misses_no_conflict(@roster, @records, @findings.conflict)
+  }
+
+pub spec fn Inquiry.has_conflict(self) -> Bool {
+  any pair: Conflict { shows_conflict(@roster, @records, pair) }
+}
+
+pub spec fn Inquiry.has_no_collision(self) -> Bool { combined.has_no_collision(@records) }
+
+spec fn is_expelled(inquiries: [Inquiry], office: OfficeId) -> Bool {
+  any inquiry in inquiries { inquiry.findings.accusations.has(office) }
 }
 
 // Each key is either inside an honest office's node or in `colluder_keys`, and can't be copied. So
@@ -36,7 +57,13 @@ pub type Simulation {
   claim every office, node in @nodes {
     node.office == office and node.record.tally.roster == @roster
   }
-  claim every _, key in @colluder_keys { not @nodes.has(key.office) }
+  claim every office, key in @colluder_keys { key.office == office and not @nodes.has(office) }
+  // No inquiry accuses an honest office, and those that it accuses have no key to vote with.
+  claim every office: OfficeId {
+    if is_expelled(@inquiries, office) {
+      office < @roster.offices.size and not @nodes.has(office) and not @colluder_keys.has(office)
+    }
+  }
   // Every vote in a record was sent, and one that was sent in an honest office's name is its own.
   claim every _, node in @nodes {
     every key, _ in node.record.tally.votes { was_sent(@network.sent, key.0, key.1) }
@@ -45,6 +72,7 @@ pub type Simulation {
   claim every method {
     every office: OfficeId { @nodes.has(office) == (old @nodes).has(office) }
   }
+  claim every method except [inquire] { identical(@inquiries, old @inquiries) }
   // Outside an expulsion, no office takes back a final batch, or is swapped for one with another
   // history.
   claim every method except [inquire, expel] {
@@ -75,11 +103,13 @@ spec fn is_genuine(nodes: Map<OfficeId, Node>, message: Message) -> Bool {
   }
 }
 
-// It has the scenario's roster, and a node for each of its honest offices and no others.
+// It has the scenario's roster, less the weight of the expelled, and a node for each of its honest
+// offices and no others.
 pub spec fn Simulation.is_of(self, scenario: Scenario) -> Bool {
-  @roster == scenario.roster and every office: OfficeId {
-    @nodes.has(office) == (office < @roster.offices.size and not scenario.colluders.has(office))
-  }
+  is_without(@roster, scenario.roster, office => is_expelled(@inquiries, office))
+    and every office: OfficeId {
+      @nodes.has(office) == (office < @roster.offices.size and not scenario.colluders.has(office))
+    }
 }
 
 // The same scenario and seed always give the same run.
@@ -88,6 +118,8 @@ pub fn play(scenario: Scenario, seed: Int, after_round: fn(Simulation)) -> Simul
 
   var simulation = Simulation(scenario, seed)
   for at, step in scenario.steps {
+    invariant simulation.is_of(scenario)
+
     match step {
       :lodge(office, transfer) => simulation.network.send(office, :transfer(transfer))
       :inquiry(line) => simulation.inquire(line, scenario.steps[..at])
@@ -214,7 +246,32 @@ fn Simulation.new(scenario: Scenario, seed: Int) -> Simulation {
 }
 
 fn Simulation.inquire(edit self, line: Int, earlier: [Step]) {
-  var inquiry = Inquiry { line, roster: @roster, findings: @audit() }
+  // It adds one inquiry, on the records and the roster as they were.
+  claim @inquiries.size == (old @inquiries).size + 1
+  claim every at, was in old @inquiries { identical(@inquiries[at], was) }
+  claim @inquiries.last() is some(held)
+    and held.roster == old @roster
+    and identical(held.records[..], (old self).records())
+    and last Simulation.audit returned found
+    and identical(held.findings, found)
+
+  // Just the accused lose their weight, and if there are none, nothing else changes.
+  claim @inquiries.last() is some(held)
+    and is_without(@roster, old @roster, office => held.findings.accusations.has(office))
+  claim if @inquiries.last() is some(held) and held.findings.accusations.is_empty() {
+    identical(@nodes, old @nodes)
+      and identical(@network, old @network)
+      and identical(@opening, old @opening)
+      and @roster == old @roster
+  }
+
+  var inquiry = Inquiry {
+    line,
+    roster: @roster,
+    findings: @audit(),
+    records: proof_only(@records()),
+  }
+
   if not inquiry.findings.accusations.is_empty() {
     @expel(inquiry.findings.accusations.keys(), earlier)
     inquiry.disputes = @opening.disputes()
@@ -225,6 +282,16 @@ fn Simulation.inquire(edit self, line: Int, earlier: [Step]) {
 
 // Settles the titles, and starts every honest office afresh from them, without the accused.
 fn Simulation.expel(edit self, accused: [OfficeId], earlier: [Step]) {
+  claim is_without(@roster, old @roster, office => accused.has(office))
+  claim every office: OfficeId {
+    @colluder_keys.has(office) == ((old @colluder_keys).has(office) and not accused.has(office))
+  }
+
+  // No office has a batch of its own left, so each has just the settled titles.
+  claim every _, node in @nodes {
+    node.head == chain.root_at(@round) and node.head == node.record.tree.root
+  }
+
   whole = combined.combine(@roster, @nodes.map((_, node) => node.record))
   @opening = settlement.settle(@opening, whole.final_histories())
   undecided = earlier.filter_map(step => {

@@ -61,6 +61,7 @@ pub fn Tally.add(edit self, vote: Vote) {
   if @votes.has((vote.office, vote.link)) { return }
   @votes[(vote.office, vote.link)] = vote
   @support.get_or_insert(vote.link, 0) += office.weight
+  proof vote_adds_its_weight(@roster, old @votes, @votes, vote.office, vote.link)
 }
 
 pub fn Tally.votes_by(self, office: OfficeId) -> List<Vote> {
@@ -73,4 +74,23 @@ pub fn Tally.votes_by(self, office: OfficeId) -> List<Vote> {
   }
 
   cast
+}
+
+proof fn vote_adds_its_weight(
+  roster: Roster,
+  earlier: Map<(OfficeId, Link), Vote>,
+  later: Map<(OfficeId, Link), Vote>,
+  office: OfficeId,
+  link: Link,
+) {
+  require office < roster.offices.size and not earlier.has((office, link))
+  require every key: (OfficeId, Link) {
+    later.has(key) == (earlier.has(key) or key == (office, link))
+  }
+
+  claim weight_for(roster, later, link)
+    == weight_for(roster, earlier, link) + roster.offices[office].weight
+  claim every other: Link {
+    other == link or weight_for(roster, later, other) == weight_for(roster, earlier, other)
+  }
 }
