@@ -1,21 +1,149 @@
-// Makes one set of titles out of several final histories.
-//
-// A parcel's deeds, in one history, are the transfers that took effect on it there, in order.
-import ./titles { Outcome, Title, Titles, Transfer }
+// Makes one set of titles out of several final histories, which all start from the same titles.
+part proofs/settlement
 
-// Each history starts from the `opening` titles.
+import ./titles {
+  Outcome, Title, Titles, Transfer, deeds_after, has_award, is_holder, outcome_after,
+}
+
 pub fn settle(opening: Titles, histories: [List<Transfer>]) -> Titles {
+  claim is_settlement(result, opening, histories)
+
+  claim every parcel: Text {
+    loses_no_sale(result.owners.get(parcel), opening, histories, parcel)
+  }
+
+  // No sale is invented: whoever holds a parcel, some history left it with them, or it's as it was.
+  claim every parcel: Text, person: Text {
+    if is_holder(result.owners.get(parcel), person) {
+      result.owners.get(parcel) == opening.owners.get(parcel) or any history in histories {
+        titles.title_after(opening, history, parcel) == Title.owned(person)
+      }
+    }
+  }
+
+  // A dispute only changes by an award to one of its claimants.
+  claim every parcel, title in opening.owners {
+    if title is :disputed(names) and result.owners.get(parcel) != title {
+      any history in histories { has_award(history, parcel, names) }
+    }
+  } by {
+    disputes_end_by_award(opening, histories, parcel)
+  }
+
   Titles {
     owners: settle_owners(opening, histories),
     outcomes: settle_outcomes(opening, histories),
   }
 }
 
+pub spec fn is_settlement(settled: Titles, opening: Titles, histories: [List<Transfer>]) -> Bool {
+  (every parcel: Text {
+    is_settled(settled.owners.get(parcel), opening, histories, parcel)
+  })
+    and (every number: Int {
+      is_merged(settled.outcomes.get(number), opening, histories, number)
+    })
+}
+
+// The parcel's holders are its claimants, unless no history has moved it.
+spec fn is_settled(
+  title: Title?,
+  opening: Titles,
+  histories: [List<Transfer>],
+  parcel: Text,
+) -> Bool {
+  if every history in histories { deeds_after(opening, history, parcel).is_empty() } {
+    return title == opening.owners.get(parcel)
+  }
+
+  is_well_formed(title) and every person: Text {
+    is_holder(title, person) == is_claimant(opening, histories, parcel, person)
+  }
+}
+
+// A dispute has several claimants, in byte order.
+spec fn is_well_formed(title: Title?) -> Bool {
+  if title is some(:disputed(names)) {
+    names.size > 1 and every at in 1..names.size { names[at - 1] < names[at] }
+  } else {
+    true
+  }
+}
+
+spec fn is_claimant(
+  opening: Titles,
+  histories: [List<Transfer>],
+  parcel: Text,
+  person: Text,
+) -> Bool {
+  any history in histories {
+    ends_with(deeds_after(opening, history, parcel), person) and every other in histories {
+      not is_start(deeds_after(opening, history, parcel), deeds_after(opening, other, parcel))
+    }
+  }
+}
+
+spec fn ends_with(deeds: [Transfer], buyer: Text) -> Bool {
+  deeds.last() is some(deed) and deed.buyer == buyer
+}
+
+spec fn is_start(deeds: [Transfer], longer: [Transfer]) -> Bool {
+  deeds.size < longer.size and deeds.is_prefix_of(longer)
+}
+
+// Each of the parcel's buyers is its owner or a claimant, or sold it on.
+spec fn loses_no_sale(
+  title: Title?,
+  opening: Titles,
+  histories: [List<Transfer>],
+  parcel: Text,
+) -> Bool {
+  every history in histories {
+    every deed in deeds_after(opening, history, parcel) {
+      is_holder(title, deed.buyer)
+        or any other in histories { is_sold_on(deeds_after(opening, other, parcel), deed) }
+    }
+  }
+}
+
+spec fn is_sold_on(deeds: [Transfer], deed: Transfer) -> Bool {
+  any at in 1..deeds.size { deeds[at - 1] == deed and deeds[at].seller == deed.buyer }
+}
+
+// A transfer is done if it took effect anywhere, and is undecided only if it is everywhere.
+spec fn is_merged(
+  outcome: Outcome?,
+  opening: Titles,
+  histories: [List<Transfer>],
+  number: Int,
+) -> Bool {
+  if opening.outcomes.has(number) { return outcome == opening.outcomes.get(number) }
+  (outcome == :applied)
+      == (any history in histories { outcome_after(opening, history, number) == :applied })
+    and (outcome is none)
+      == (every history in histories { outcome_after(opening, history, number) is none })
+}
+
 fn settle_owners(opening: Titles, histories: [List<Transfer>]) -> Map<Text, Title> {
+  claim every parcel: Text { is_settled(result.get(parcel), opening, histories, parcel) }
+  claim every parcel: Text {
+    loses_no_sale(result.get(parcel), opening, histories, parcel)
+  }
+
   registers = histories.map(history => titles.deeds_by_parcel(opening, history))
   var owners = Map<Text, Title>()
   for parcel, title in opening.owners {
-    owners[parcel] = settle_title(title, registers.map(deeds => deeds.get(parcel) else []))
+    invariant every done, settled in owners { is_settled(settled, opening, histories, done) }
+    invariant every done, settled in owners { loses_no_sale(settled, opening, histories, done) }
+    invariant every each, _ in opening.owners { _rest.has(each) or owners.has(each) }
+
+    rivals: List<List<Transfer>> = registers.map(deeds => deeds.get(parcel) else [])
+    proof claimants_are_listed(rivals, opening, histories, parcel)
+    owners[parcel] = settle_title(title, rivals)
+    prove is_settled(owners.get(parcel), opening, histories, parcel)
+    prove loses_no_sale(owners.get(parcel), opening, histories, parcel) by {
+      sales_are_kept(rivals, opening, histories, parcel)
+    }
   }
 
   owners
@@ -23,7 +151,15 @@ fn settle_owners(opening: Titles, histories: [List<Transfer>]) -> Map<Text, Titl
 
 // `rivals` has the parcel's deeds in each history.
 fn settle_title(opening: Title, rivals: [List<Transfer>]) -> Title {
+  claim if every deeds in rivals { deeds.is_empty() } {
+    result == opening
+  } else {
+    is_well_formed(result)
+      and every person: Text { is_holder(result, person) == is_last_buyer(rivals, person) }
+  }
+
   names = claimants(rivals)
+  proof a_deed_makes_a_claimant(rivals)
   match names {
     [] => opening
     [owner] => :owned(owner)
@@ -31,10 +167,26 @@ fn settle_title(opening: Title, rivals: [List<Transfer>]) -> Title {
   }
 }
 
+spec fn is_longest(rivals: [List<Transfer>], deeds: [Transfer]) -> Bool {
+  every other in rivals { not is_start(deeds, other) }
+}
+
+spec fn is_last_buyer(rivals: [List<Transfer>], person: Text) -> Bool {
+  any deeds in rivals { ends_with(deeds, person) and is_longest(rivals, deeds) }
+}
+
 // Returns the last buyers of the lists that aren't the start of a longer one, in byte order.
 fn claimants(rivals: [List<Transfer>]) -> List<Text> {
+  claim every person: Text { result.has(person) == is_last_buyer(rivals, person) }
+  claim every at in 1..result.size { result[at - 1] < result[at] }
+
   var names = Set<Text>()
-  for deeds in rivals {
+  for at, deeds in rivals {
+    invariant every person: Text {
+      names.has(person)
+        == any done in rivals[..at] { ends_with(done, person) and is_longest(rivals, done) }
+    }
+
     latest = deeds.last() else continue
     if not rivals.any(other => other.size > deeds.size and other.starts_with(deeds)) {
       names.add(latest.buyer)
@@ -45,12 +197,31 @@ fn claimants(rivals: [List<Transfer>]) -> List<Text> {
 }
 
 fn settle_outcomes(opening: Titles, histories: [List<Transfer>]) -> Map<Int, Outcome> {
+  claim every number: Int { is_merged(result.get(number), opening, histories, number) }
+
   var outcomes = copy opening.outcomes
-  for history in histories {
-    for number, outcome in titles.replay(opening, history).outcomes {
-      if outcomes.get(number) != :applied { outcomes[number] = outcome }
+  for at, history in histories {
+    invariant every number: Int {
+      is_merged(outcomes.get(number), opening, histories[..at], number)
     }
+
+    merge(edit outcomes, titles.replay(opening, history).outcomes)
   }
 
   outcomes
+}
+
+fn merge(edit outcomes: Map<Int, Outcome>, others: Map<Int, Outcome>) {
+  claim every number: Int {
+    outcomes.get(number)
+      == if (old outcomes).get(number) == :applied or not others.has(number) {
+        (old outcomes).get(number)
+      } else {
+        others.get(number)
+      }
+  }
+
+  for number, outcome in others {
+    if outcomes.get(number) != :applied { outcomes[number] = outcome }
+  }
 }

@@ -104,6 +104,7 @@ pub spec fn title_after(opening: Titles, history: [Transfer], parcel: Text) -> T
 
 // What came of the transfer with this number. It's decided the first time that it comes up.
 pub spec fn outcome_after(opening: Titles, history: [Transfer], number: Int) -> Outcome? {
+  claim if opening.outcomes.has(number) { result == opening.outcomes.get(number) }
   claim (result is none)
     == (not opening.outcomes.has(number)
       and every transfer in history { transfer.number != number })
@@ -125,6 +126,12 @@ pub spec fn follows_from(titles: Titles, opening: Titles, history: [Transfer]) -
     })
 }
 
+pub spec fn has_award(history: [Transfer], parcel: Text, claimants: [Text]) -> Bool {
+  any award in history {
+    award.parcel == parcel and award.seller == "" and claimants.has(award.buyer)
+  }
+}
+
 // Returns the titles after these transfers, in order.
 pub fn replay(opening: Titles, transfers: [Transfer]) -> Titles {
   claim follows_from(result, opening, transfers)
@@ -137,7 +144,16 @@ pub fn replay(opening: Titles, transfers: [Transfer]) -> Titles {
     }
   }
 
-  var titles = opening
+  // A dispute only ends by an award to one of its claimants.
+  claim every parcel, title in opening.owners {
+    if title is :disputed(claimants) and result.owners.get(parcel) != title {
+      has_award(transfers, parcel, claimants)
+    }
+  } by {
+    dispute_ends_by_award(opening, transfers, parcel)
+  }
+
+  var titles = copy opening
   for at, transfer in transfers {
     invariant follows_from(titles, opening, transfers[..at])
 
@@ -147,10 +163,51 @@ pub fn replay(opening: Titles, transfers: [Transfer]) -> Titles {
   titles
 }
 
-// Returns the transfers of a history that take effect on each parcel, in order.
+// A parcel's deeds are the transfers of a history that take effect on it, in order.
+pub spec fn deeds_after(opening: Titles, history: [Transfer], parcel: Text) -> [Transfer] {
+  // They lead from the opening title to the closing one, and each buyer is the next seller.
+  claim if result.first() is some(deed) { is_allowed(opening.owners.get(parcel), deed) }
+  claim every at in 1..result.size { result[at].seller == result[at - 1].buyer }
+  claim title_after(opening, history, parcel)
+    == if result.last() is some(deed) {
+      Title.owned(deed.buyer)
+    } else {
+      opening.owners.get(parcel)
+    }
+
+  // None was decided before, and none takes effect twice.
+  claim every deed in result {
+    history.has(deed) and deed.parcel == parcel and not opening.outcomes.has(deed.number)
+  }
+
+  claim every j in 0..result.size {
+    every i in 0..j { result[i].number != result[j].number }
+  }
+
+  latest = history.last() else return []
+  earlier = history[..history.size - 1]
+  deeds = deeds_after(opening, earlier, parcel)
+  title = title_after(opening, earlier, parcel)
+  if latest.parcel == parcel and is_allowed(title, latest) and is_first(opening, earlier, latest) {
+    deeds + [latest]
+  } else {
+    deeds
+  }
+}
+
+// Leaves out the parcels that have no deeds.
 pub fn deeds_by_parcel(opening: Titles, history: [Transfer]) -> Map<Text, List<Transfer>> {
+  claim every parcel: Text {
+    (result.get(parcel) else []) == deeds_after(opening, history, parcel)
+  }
+
   var titles = copy opening, deeds = Map<Text, List<Transfer>>()
-  for transfer in history {
+  for at, transfer in history {
+    invariant follows_from(titles, opening, history[..at])
+    invariant every parcel: Text {
+      (deeds.get(parcel) else []) == deeds_after(opening, history[..at], parcel)
+    }
+
     if not titles.outcomes.has(transfer.number) and titles.allows(transfer) {
       deeds.get_or_insert(transfer.parcel, []).push(transfer)
     }
@@ -159,4 +216,10 @@ pub fn deeds_by_parcel(opening: Titles, history: [Transfer]) -> Map<Text, List<T
   }
 
   deeds
+}
+
+pub proof fn dispute_ends_by_award(opening: Titles, history: [Transfer], parcel: Text) {
+  claim if opening.owners.get(parcel) is some(:disputed(claimants)) {
+    deeds_after(opening, history, parcel).is_empty() or has_award(history, parcel, claimants)
+  }
 }
