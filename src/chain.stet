@@ -257,6 +257,17 @@ pub proof fn descent_is_transitive(
   }
 }
 
+pub proof fn batches_only_grow(tree: Tree, floor: Size, low: CheckpointId, high: CheckpointId) {
+  decreases high.height
+  claim if descends(tree, high, low) {
+    batches(tree, floor, low).is_prefix_of(batches(tree, floor, high))
+  }
+
+  if tree.checkpoints.get(high) is some(checkpoint) {
+    batches_only_grow(tree, floor, low, checkpoint.parent)
+  }
+}
+
 pub proof fn descendants_are_inherited(tree: Tree, low: CheckpointId, middle: CheckpointId) {
   require descends(tree, middle, low)
   claim every high: CheckpointId {

@@ -173,8 +173,30 @@ pub fn Record.add_all(edit self, other: Record) {
   }
 }
 
+pub spec fn Record.history_of(self, id: CheckpointId) -> [Transfer] {
+  chain.batches(@tree, @tree.root.height, id)
+}
+
+// Each of these histories is final, and each final history is one of them or the start of one.
+pub spec fn are_final_histories(record: Record, histories: [List<Transfer>]) -> Bool {
+  (every history in histories {
+    any id, _ in record.standing.finalized { history == record.history_of(id) }
+  })
+    and (every id, _ in record.standing.finalized {
+      any history in histories { record.history_of(id).is_prefix_of(history) }
+    })
+}
+
 // Returns the transfers of each final history that isn't the start of another.
 pub fn Record.final_histories(self) -> List<List<Transfer>> {
+  claim are_final_histories(self, result)
+
+  prove every id: CheckpointId, tip: CheckpointId {
+    if descends(@tree, tip, id) { @history_of(id).is_prefix_of(@history_of(tip)) }
+  } by {
+    chain.batches_only_grow(@tree, @tree.root.height, id, tip)
+  }
+
   @final_tips().map(tip => @tree.transfers_between(@tree.root, tip))
 }
 

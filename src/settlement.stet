@@ -92,7 +92,7 @@ spec fn is_start(deeds: [Transfer], longer: [Transfer]) -> Bool {
 }
 
 // Each of the parcel's buyers is its owner or a claimant, or sold it on.
-spec fn loses_no_sale(
+pub spec fn loses_no_sale(
   title: Title?,
   opening: Titles,
   histories: [List<Transfer>],
@@ -106,7 +106,7 @@ spec fn loses_no_sale(
   }
 }
 
-spec fn is_sold_on(deeds: [Transfer], deed: Transfer) -> Bool {
+pub spec fn is_sold_on(deeds: [Transfer], deed: Transfer) -> Bool {
   any at in 1..deeds.size { deeds[at - 1] == deed and deeds[at].seller == deed.buyer }
 }
 

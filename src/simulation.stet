@@ -7,10 +7,10 @@ import ./combined { is_recorded }
 import ./network { Delivery, Network, Side }
 import ./node { Message, Node, is_vote }
 import ./offices { OfficeId, Roster, is_without, weight_of }
-import ./record { Record }
+import ./record { Record, are_final_histories }
 import ./scenario { Scenario, Step }
-import ./settlement
-import ./titles { Dispute, Titles }
+import ./settlement { is_settlement, is_sold_on }
+import ./titles { Dispute, Titles, Transfer, deeds_after, is_holder }
 import ./votes { Link, SigningKey, clash }
 
 // An audit in the middle of a run. Those that it accused were expelled.
@@ -265,6 +265,11 @@ fn Simulation.inquire(edit self, line: Int, earlier: [Step]) {
       and @roster == old @roster
   }
 
+  claim if @inquiries.last() is some(held) and not held.findings.accusations.is_empty() {
+    starts_afresh(@nodes, @round)
+      and settles(@opening, old @opening, old @roster, (old self).records())
+  }
+
   var inquiry = Inquiry {
     line,
     roster: @roster,
@@ -287,13 +292,10 @@ fn Simulation.expel(edit self, accused: [OfficeId], earlier: [Step]) {
     @colluder_keys.has(office) == ((old @colluder_keys).has(office) and not accused.has(office))
   }
 
-  // No office has a batch of its own left, so each has just the settled titles.
-  claim every _, node in @nodes {
-    node.head == chain.root_at(@round) and node.head == node.record.tree.root
-  }
+  claim @round == old @round and starts_afresh(@nodes, @round)
+  claim settles(@opening, old @opening, old @roster, (old self).records())
 
-  whole = combined.combine(@roster, @nodes.map((_, node) => node.record))
-  @opening = settlement.settle(@opening, whole.final_histories())
+  @opening = @settled_titles()
   undecided = earlier.filter_map(step => {
     :lodge(_, transfer) = step else return none
     if @opening.outcomes.has(transfer.number) { none } else { transfer }
@@ -303,6 +305,49 @@ fn Simulation.expel(edit self, accused: [OfficeId], earlier: [Step]) {
   @colluder_keys.retain((office, _) => not accused.has(office))
   @network.drop_all()
   for _, edit node in @nodes { node.start_afresh(@roster, undecided) }
+}
+
+// No office has a batch of its own left, so each has just the opening titles.
+spec fn starts_afresh(nodes: Map<OfficeId, Node>, round: Size) -> Bool {
+  every _, node in nodes {
+    node.head == chain.root_at(round) and node.record.history_of(node.head).is_empty()
+  }
+}
+
+fn Simulation.settled_titles(self) -> Titles {
+  claim settles(result, @opening, @roster, @records())
+
+  records = @nodes.map((_, node) => node.record)
+  whole = combined.combine(@roster, records)
+  histories = whole.final_histories()
+  settled = settlement.settle(@opening, histories)
+  proof final_sales_are_kept(settled, @opening, whole, histories)
+  prove identical(records[..], @records())
+  settled
+}
+
+// These titles are the settlement of the histories that are final in the combined records.
+spec fn settles(settled: Titles, opening: Titles, roster: Roster, records: [Record]) -> Bool {
+  any whole: Record, histories: List<List<Transfer>> {
+    combined.is_drawn_from(whole, roster, records)
+      and (every part in records { combined.covers(whole, part) })
+      and are_final_histories(whole, histories)
+      and is_settlement(settled, opening, histories)
+      and loses_no_final_sale(settled, opening, whole)
+  }
+}
+
+// Whoever got a parcel in a final history is its owner or a claimant, or sold it on in one.
+spec fn loses_no_final_sale(settled: Titles, opening: Titles, whole: Record) -> Bool {
+  every id: CheckpointId, parcel: Text, deed: Transfer {
+    if whole.standing.finalized.has(id)
+        and deeds_after(opening, whole.history_of(id), parcel).has(deed) {
+      is_holder(settled.owners.get(parcel), deed.buyer)
+        or any other, _ in whole.standing.finalized {
+          is_sold_on(deeds_after(opening, whole.history_of(other), parcel), deed)
+        }
+    }
+  }
 }
 
 fn Simulation.play_round(edit self) {

@@ -223,3 +223,21 @@ pub proof fn dispute_ends_by_award(opening: Titles, history: [Transfer], parcel:
     deeds_after(opening, history, parcel).is_empty() or has_award(history, parcel, claimants)
   }
 }
+
+pub proof fn deeds_only_grow(
+  opening: Titles,
+  start: [Transfer],
+  history: [Transfer],
+  parcel: Text,
+) {
+  decreases history.size
+  claim if start.is_prefix_of(history) {
+    deeds_after(opening, start, parcel).is_prefix_of(deeds_after(opening, history, parcel))
+  }
+
+  if start.size < history.size {
+    deeds_only_grow(opening, start, history[..history.size - 1], parcel)
+  } else {
+    prove if start.is_prefix_of(history) { start == history }
+  }
+}
