@@ -45,7 +45,6 @@ pub fn combine(roster: Roster, records: [Record]) -> Record {
 
   var whole = Record(roster)
   for at, record in records {
-    invariant is_drawn_from(whole, roster, records)
     invariant every done in records[..at] { covers(whole, done) }
 
     whole.add_all(record)

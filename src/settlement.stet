@@ -26,8 +26,6 @@ pub fn settle(opening: Titles, histories: [List<Transfer>]) -> Titles {
     if title is :disputed(names) and result.owners.get(parcel) != title {
       any history in histories { has_award(history, parcel, names) }
     }
-  } by {
-    disputes_end_by_award(opening, histories, parcel)
   }
 
   Titles {

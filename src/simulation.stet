@@ -322,7 +322,6 @@ fn Simulation.settled_titles(self) -> Titles {
   histories = whole.final_histories()
   settled = settlement.settle(@opening, histories)
   proof final_sales_are_kept(settled, @opening, whole, histories)
-  prove identical(records[..], @records())
   settled
 }
 

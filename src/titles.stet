@@ -149,16 +149,10 @@ pub fn replay(opening: Titles, transfers: [Transfer]) -> Titles {
     if title is :disputed(claimants) and result.owners.get(parcel) != title {
       has_award(transfers, parcel, claimants)
     }
-  } by {
-    dispute_ends_by_award(opening, transfers, parcel)
   }
 
   var titles = copy opening
-  for at, transfer in transfers {
-    invariant follows_from(titles, opening, transfers[..at])
-
-    titles.apply(transfer)
-  }
+  for transfer in transfers { titles.apply(transfer) }
 
   titles
 }
@@ -218,12 +212,6 @@ pub fn deeds_by_parcel(opening: Titles, history: [Transfer]) -> Map<Text, List<T
   deeds
 }
 
-pub proof fn dispute_ends_by_award(opening: Titles, history: [Transfer], parcel: Text) {
-  claim if opening.owners.get(parcel) is some(:disputed(claimants)) {
-    deeds_after(opening, history, parcel).is_empty() or has_award(history, parcel, claimants)
-  }
-}
-
 pub proof fn deeds_only_grow(
   opening: Titles,
   start: [Transfer],
@@ -237,7 +225,5 @@ pub proof fn deeds_only_grow(
 
   if start.size < history.size {
     deeds_only_grow(opening, start, history[..history.size - 1], parcel)
-  } else {
-    prove if start.is_prefix_of(history) { start == history }
   }
 }

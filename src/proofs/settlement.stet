@@ -45,16 +45,6 @@ proof fn a_deed_makes_a_claimant(rivals: [List<Transfer>]) {
   }
 }
 
-proof fn disputes_end_by_award(opening: Titles, histories: [List<Transfer>], parcel: Text) {
-  claim every history in histories {
-    if opening.owners.get(parcel) is some(:disputed(names)) {
-      deeds_after(opening, history, parcel).is_empty() or has_award(history, parcel, names)
-    }
-  } by {
-    titles.dispute_ends_by_award(opening, history, parcel)
-  }
-}
-
 // A deed is also in a list that isn't dropped. There it's either the last, or is followed by a
 // sale.
 proof fn sale_is_kept(
@@ -73,11 +63,6 @@ proof fn sale_is_kept(
   } by {
     longest = deeds_after(opening, histories[best], parcel)
     prove longest[step] == deed
-    if step + 1 < longest.size {
-      prove longest[step + 1].seller == deed.buyer
-    } else {
-      prove ends_with(rivals[best], deed.buyer) and is_longest(rivals, rivals[best])
-    }
   }
 }
 

@@ -19,6 +19,8 @@ proof fn no_honest_offense(simulation: Simulation, records: [Record]) {
   } by {
     prove was_sent(simulation.network.sent, office, a)
     prove was_sent(simulation.network.sent, office, b)
+
+    // A voter never signs two links that clash.
     prove simulation.nodes[office].signed().has(a) and simulation.nodes[office].signed().has(b)
   }
 }
