@@ -2,7 +2,8 @@
 
 `finality` simulates land offices that make batches of title changes final by weighted votes, while
 the network splits and some offices collude. It prints the final titles, and for each office that
-broke a voting rule, the two votes that show it.
+broke a voting rule, the two votes that show it. An inquiry expels those offices, and settles the
+titles.
 
 Offices vote for links between checkpoints in a branching chain. Two-thirds of the weight on one
 link from a justified ancestor *justifies* a checkpoint. It's *final* once its direct child is
@@ -35,7 +36,7 @@ report, or on that line of a trace, starts the same way.
 examples/ also has a double sale, and a partition that honest offices come through. With no file,
 the scenario is read from standard input. `--trace` shows each round, and `--seed N` changes which
 messages are lost and the order of the rest. The exit code is 0 if no final checkpoints conflict, 1
-if some do, and 2 for bad input.
+if any inquiry or the closing audit finds that some do, and 2 for bad input.
 
 ## Scenarios
 Offices, colluders and parcels come first, and the other lines then happen in order. A name is one
@@ -51,41 +52,125 @@ word, and a word that starts with `#` begins a comment.
 | `heal` | Joins the network again. What the partition held back is sent in the next round. |
 | `loss PERCENT` | From now on, each copy of a message has this chance of being lost, and is tried again each round. |
 | `rounds COUNT` | Runs that many rounds. In round N, offices propose and vote for a checkpoint at height N. |
+| `inquiry` | Audits the honest offices' combined records, whatever the partition or loss. If anyone is accused, it expels them and settles the titles. |
+| `award PARCEL to NAME at OFFICE` | Lodges a court's ruling. It's a transfer that takes effect exactly when the parcel is then disputed and NAME is a claimant. |
 
 Every office keeps every vote, so memory grows with the rounds times the square of the offices. Ten
 offices take about 1 s and 0.6 GB for 10,000 rounds, and a hundred take 3 s and 2.2 GB for 500. Each
 `partition` line retries all that's held back, so 10,000 of them with no `heal` take about 7 s.
+Each `inquiry` rereads all the records since the last expulsion, so one after each of 3,000 rounds
+takes about 4 s with three offices, and that grows with the square of the rounds.
+
+## Inquiries and awards
+An inquiry that accuses nobody changes nothing. Otherwise, with or without a conflict:
+
+1. **The accused are expelled.** They vote no more, and their weight leaves the total.
+2. **Each parcel is settled.** Every history that's final in the combined records gives a list of the
+   transfers that took effect on it, in that order, each known by its line. A list that's the start
+   of a longer one is dropped, and the last buyers in the rest are the claimants. One claimant owns
+   the parcel, several make it disputed, and with none it stays as it was. A disputed parcel has no
+   owner, so its sales are refused until an award.
+3. **What those histories decided stays decided.** A transfer is done if it took effect in any of
+   them. Every honest office gets the undecided ones, and other messages on their way are dropped.
+4. **Every honest office starts afresh** with those titles, from a final checkpoint whose height is
+   the rounds so far and whose hash is all zeros. Round numbers, turns, the partition and the loss
+   carry on. Later audits cover only what follows.
+
+Three rules bend for this, and no further:
+- An office never takes back its history, except that an expulsion replaces it.
+- Titles come only from final batches, but after an expulsion those may be of several histories.
+- Only its owner can sell a parcel, but an award of a disputed one needs no seller.
+
+examples/award.txt goes from a double sale to an award:
+
+    # After a double sale, an inquiry expels the colluders, and a court awards the mill to Cy.
+    office north 3
+    office south 3
+    colluder harbor 2
+    colluder ridge 2
+    parcel mill ada
+    parcel orchard dev
+
+    transfer orchard from dev to eve at north
+    rounds 2
+    partition north harbor ridge | south harbor ridge
+    transfer mill from ada to bo at north
+    transfer mill from ada to cy at south
+    rounds 2
+
+    inquiry
+    heal
+    transfer mill from bo to fay at south  # Refused, since the mill has no owner yet.
+    award mill to cy at north
+    rounds 2
+
+It prints this, and exits with 1:
+
+    Inquiry at line 16
+    CONFLICT: 3:52087ea1 and 3:dca4e45f are both final, on different branches.
+    Evidence
+      harbor (weight 2) voted twice at height 3
+        2:b490b489 -> 3:52087ea1
+        2:b490b489 -> 3:dca4e45f
+      ridge (weight 2) voted twice at height 3
+        2:b490b489 -> 3:52087ea1
+        2:b490b489 -> 3:dca4e45f
+    The accused hold 4 of the total weight of 10.
+    Expelled: harbor, ridge. The total weight is now 6.
+    Disputed: mill (bo, cy)
+
+    Final titles at north, south (checkpoint 5:e0bfeb63)
+      mill     cy
+      orchard  eve
+      - mill from bo to fay (line 18): refused, as bo wasn't the owner
+
+    No final checkpoints conflict.
+
+    No office is accused.
 
 ## What's proved
 These hold for any weights, and for any checkpoints and votes in any order. Those about a run hold
 for any scenario and seed. They're about calls that return, so they don't rule out a panic or
 running out of memory.
 
-**The audit of a run,** which is the one that the command hands to its report (`Simulation.audit`
-in src/simulation.stet, resting on src/audit.stet):
-- **An honest office is never accused.** Every vote that's recorded in its name was sent, every one
-  that's sent in its name was signed by its voter, and a voter never signs two that are an offense.
+**The audit of a run,** at each inquiry and at the end, as the command hands it to its report
+(`Simulation.audit` in src/simulation.stet, resting on src/audit.stet):
+- **An honest office is never accused or expelled.** Every vote that's recorded in its name was sent,
+  every one that's sent in its name was signed by its voter, and a voter never signs two that are an
+  offense.
 - **Evidence is real.** Each accusation has two votes that were sent in the accused office's name,
   and are the offense that it names. An office is accused whenever honest offices hold two such
   votes between them.
 - **A conflict names a third.** If the honest offices' combined records make two checkpoints final,
-  and the higher isn't built on the lower, the accused hold at least a third of the weight (the
-  argument is in src/safety.stet). No one office need have seen either become final.
-- **A conflict is reported exactly when there is one,** and the exit code is then 1, and otherwise 0
-  (src/main.stet). No conflict in the audited records has its higher checkpoint below the one that's
-  reported. That none is missed, and that none is lower, suppose that SHA-256 has no collision among
-  the run's checkpoints. Nothing else here does.
+  and the higher isn't built on the lower, the accused hold at least a third of the weight then in
+  force (the argument is in src/safety.stet). No one office need have seen either become final.
+- **A conflict is reported exactly when there is one,** and the exit code is 1 if any audit finds
+  one, and otherwise 0 (src/main.stet). No conflict in the audited records has its higher checkpoint
+  below the one that's reported. That none is missed, and that none is lower, suppose that SHA-256
+  has no collision among the run's checkpoints. Nothing else here does.
+
+**An inquiry** (`Simulation.inquire`, resting on src/settlement.stet):
+- **Just the accused lose their weight,** and they're left with no key to vote with. If nobody is
+  accused, the offices, their titles and the network are as they were.
+- **It settles parcels and transfers by the rules above,** over just the histories that are final in
+  the combined records.
+- **It loses no final sale and invents none.** Whoever got a parcel in one of those histories is its
+  owner or a claimant afterwards, or sold it on in one. If a title changes, everyone that it names
+  was the owner at the end of one.
+- **A dispute only changes if one of those histories has an award to a claimant.**
+- **All honest offices leave an expulsion with the same titles,** and at the same checkpoint.
 
 **An office** (src/node.stet):
 - **Its record keeps the checkpoints and members' votes that it's given, and justifies and finalizes
   exactly what the rules say,** counting each office once for a link (src/record.stet,
   src/tally.stet).
 - **Its history ends at a final checkpoint, only ever grows at the end, and never lags:** nothing
-  that's final in its record is built on that end. No round swaps it for an office with another
-  history (src/simulation.stet).
-- **Its titles are what you get from every transfer of that history, in order,** and from no others.
-  A transfer changes a title exactly when the seller is the owner and the transfer hasn't been
-  decided before (src/titles.stet).
+  that's final in its record is built on that end. The exception is starting afresh. No round does
+  that, or swaps it for an office with another history (src/simulation.stet).
+- **Its titles are what you get from every transfer of that history, in order,** and from no others,
+  given those that it started from. A transfer takes effect exactly when it hasn't been decided
+  before, and is either a sale by the owner or an award of a disputed parcel to a claimant
+  (src/titles.stet).
 - **It only votes from the highest justified checkpoint that extends its history,** for a descendant
   at the round's height. Its search for a branch from there finds the longest, up to that round, and
   the lowest hash in a tie (src/chain.stet).
@@ -96,12 +181,14 @@ ties a vote in its name to it.
 
 ## What's only tested
 - The printed text: that the report shows the titles, the conflict and the evidence that it's given.
-  On random scenarios, the command's owners, conflict, evidence and exit code are compared with a
-  plain model's. A label is proved to have enough of its hash to tell it from those that it's listed
-  with. That the report lists all that it prints is only tested.
+  On random scenarios, the command's inquiries, titles, conflict, evidence and exit code are
+  compared with a plain model's. A label is proved to have enough of its hash to tell it from those
+  that it's listed with. That the report lists all that it prints is only tested.
 - That offices propose and vote at all, and so make progress: with under a third colluding, two
   rounds on a healed network with no loss decide every transfer. This is tried on random scenarios.
-- That nothing between the rounds swaps an office for one with another history.
+- That nothing between the rounds but an expulsion swaps an office's history or its starting titles.
+- That each `inquiry` line holds one, and that an expulsion hands out the undecided transfers and
+  drops the other messages.
 - That proposals and votes go to the branch that the search finds, which transfers go into a batch,
   and whose turn it is. Also the choice between justified checkpoints at one height.
 - Which lower checkpoint is shown with a conflict. The search is proved to give the nearest, but that

@@ -2,6 +2,8 @@
 import server/scenarios { CommandResult, run_command }
 import ./main
 
+const award_example: [u8] = embed "../examples/award.txt"
+
 fn with_tool(scene: fn()) { scenarios.run(main.main, autostart: false, scene) }
 
 test "an inquiry expels the culprits, and a disputed parcel can't be sold" with scenarios {
@@ -360,5 +362,30 @@ test "a bad award after an inquiry prints nothing but the mistake" with scenario
   stderr = "finality: line 4: there's no parcel named barn\n"
   with_tool(() => {
     expect run_command("", input) == CommandResult { exit_code: 2, stderr }
+  })
+}
+
+test "the example goes from a double sale to an award" with scenarios {
+  with_tool(() => {
+    ran = run_command("", input: award_example)
+    expect ran.exit_code == 1 and ran.stdout.contains("\nDisputed: mill (bo, cy)\n")
+    expect ran.stdout.contains("north, south (checkpoint 5:e0bfeb63)\n  mill     cy\n")
+  })
+}
+
+test "an inquiry tells checkpoints apart, even if their hashes start alike" with scenarios {
+  input = """
+    office north 1
+    office south 1
+    colluder harbor 1
+    parcel mill ada
+    partition north harbor | south harbor
+    transfer mill from ada to bo37989 at north
+    transfer mill from ada to cy45790 at south
+    rounds 2
+    inquiry
+    """
+  with_tool(() => {
+    expect run_command("", input).stdout.contains("\nCONFLICT: 1:a0a9237b57 and 1:a0a9237b51 ")
   })
 }
