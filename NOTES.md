@@ -1,24 +1,21 @@
 # Notes
 
 ## Open questions
-- **"By line" in a settlement.** An inquiry lists the transfers that took effect on a parcel "by
-  line". Here the line tells transfers apart, and a list is in the order that they took effect.
-  Sorting it by line would lose a final sale, against rule 8, when a resale was lodged before its
-  sale and took effect after it.
-- **A sale that's lodged twice.** If Ada's sale to Bo is lodged on both sides of a conflict, and Bo
-  sells on to Cy on one, the lists start with different lines. So Bo is a claimant beside Cy, though
-  he sold the parcel. The two lodgings could count as one sale instead.
-- **An award that's lodged before its dispute.** If it's still undecided at the inquiry, it's handed
-  on like any transfer, and can end a dispute that the court never saw. It could be refused instead.
+- **A quorum between a half and two-thirds is refused, though the ticket allows it.** It clashes with
+  SPEC.md's promise that a conflict names a third of the weight (rule 3), which the ticket doesn't
+  lift. Two groups that each hold a share q need only have 2q - 1 in common. Under `quorum 3/5`, a
+  colluder of weight 1 could make rival histories final at two honest offices of weight 2, and the
+  evidence would name a fifth. So such a quorum is bad input, whatever else the scenario has. Should
+  rule 3 promise just 2q - 1 of the weight, so that these charters can be played?
 
 ## Rules that must always hold
 1. An honest office is never accused or expelled.
 2. Every accusation shows two votes that the office really cast, and that break a voting rule.
 3. If conflicting checkpoints both become final, before or after an expulsion, the combined records
    name offices that hold at least a third of the weight then in force.
-4. A checkpoint is justified exactly when two-thirds of the weight in force voted for one link to it
-   from a justified ancestor. It's final exactly when its direct child is justified from it. The one
-   that the offices start from, at first or after an expulsion, needs no votes.
+4. A checkpoint is justified exactly when the run's quorum of the weight in force voted for one link
+   to it from a justified ancestor. It's final exactly when its direct child is justified from it.
+   The one that the offices start from, at first or after an expulsion, needs no votes.
 5. Titles come only from final batches. After an expulsion, those may be of several histories.
 6. An office never takes back a batch that it has treated as final, except that an expulsion replaces
    its history.
@@ -28,9 +25,11 @@
    or sold the parcel on in a final batch.
 9. All honest offices leave an expulsion with the same titles.
 10. A disputed parcel gets an owner only through a final award to one of its claimants.
+11. A run has one quorum, at every office and in every audit, before and after an expulsion. It's
+    two-thirds unless the scenario sets it, so `quorum 2/3` gives the same answer as a blank line.
 
 ## Other rules
-- Exactly two-thirds is enough. Weights are whole numbers from 1, and their total fits in 63 bits.
+- Weights are whole numbers from 1, and their total fits in 63 bits.
 - A vote's height is its target's. The same vote sent twice is no offense.
 - The audit reads only the honest offices' records, at each inquiry and at the end. It combines them
   first, so it can report a conflict that no office has heard enough votes to see. An office's titles
