@@ -1,14 +1,15 @@
 // Helpers that several test files share.
 import random
 import ./chain { Checkpoint, CheckpointId, Tree }
-import ./offices { Office, OfficeId, Roster, Weight }
+import ./offices { Office, OfficeId, Quorum, Roster, Weight, two_thirds }
 import ./record { Record }
 import ./titles { Title, Titles, Transfer }
 import ./votes { Link, SigningKey, Vote }
 
 // The offices are named o0, o1 and so on.
-pub fn roster_of(weights: [Weight]) -> Roster {
+pub fn roster_of(weights: [Weight], quorum: Quorum = two_thirds) -> Roster {
   var roster = Roster()
+  roster.set_quorum(quorum)
   for id, weight in weights { roster.add(Office { name: "o{id}", weight }) }
   roster
 }

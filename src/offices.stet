@@ -1,4 +1,4 @@
-// The district offices, and how much each one's vote weighs.
+// The district offices, how much each one's vote weighs, and how much weight a link needs.
 
 // An office's position in the roster.
 pub type OfficeId = Size
@@ -6,9 +6,17 @@ pub type OfficeId = Size
 pub type Weight = Int where it >= 0  // Only an expelled office weighs nothing.
 pub data Office { name: Text, weight: Weight }
 
+// The share of the total weight that a link needs. With less than two-thirds, a conflict could name
+// less than a third of the weight (src/safety.stet).
+pub data Quorum { numerator: Int, denominator: Int }
+  where 0 < @numerator <= @denominator and 3 * i128(@numerator) >= 2 * i128(@denominator)
+
+pub const two_thirds = Quorum { numerator: 2, denominator: 3 }
+
 pub type Roster {
   pub readonly offices: List<Office> = [],
   pub readonly total: Int = 0,
+  pub readonly quorum: Quorum = two_thirds,
   pub readonly since: Size = 0,  // How many rounds had been played when it came into force.
 }
   claim @total == @offices.sum(office => office.weight)
@@ -23,6 +31,8 @@ pub fn Roster.add(edit self, take office: Office) {
   @offices.push(office)
 }
 
+pub fn Roster.set_quorum(edit self, quorum: Quorum) { @quorum = quorum }
+
 // The roster that's in force after an expulsion. The expelled keep their places, since a
 // checkpoint's hash covers its proposer's position.
 pub fn Roster.without(self, expelled: [OfficeId], since: Size) -> Roster {
@@ -32,17 +42,17 @@ pub fn Roster.without(self, expelled: [OfficeId], since: Size) -> Roster {
     if expelled.has(id) { Office { ..@offices[id], weight: 0 } } else { @offices[id] }
   })
 
-  Roster { total: offices.sum(office => office.weight), offices, since }
+  Roster { total: offices.sum(office => office.weight), offices, quorum: @quorum, since }
 }
 
 pub fn Roster.find(self, name: Str) -> OfficeId? {
   @offices.find_where(office => office.name == name)
 }
 
-pub fn Roster.is_two_thirds(self, weight: Int) -> Bool {
-  claim result == (3 * weight >= 2 * @total)
+pub fn Roster.is_quorum(self, weight: Int) -> Bool {
+  claim result == (@quorum.denominator * weight >= @quorum.numerator * @total)
 
-  3 * i128(weight) >= 2 * i128(@total)
+  i128(@quorum.denominator) * i128(weight) >= i128(@quorum.numerator) * i128(@total)
 }
 
 // The total weight of some of the offices.
@@ -51,10 +61,13 @@ pub spec fn weight_of(roster: Roster, is_counted: fn(OfficeId) -> Bool) -> Int {
     .sum(id => if is_counted(id) { roster.offices[id].weight } else { 0 })
 }
 
-// The two rosters have the same offices, except that the expelled weigh nothing in the later one.
+// The two rosters have the same quorum and offices, except that the expelled weigh nothing in the
+// later one.
 pub spec fn is_without(later: Roster, earlier: Roster, is_expelled: fn(OfficeId) -> Bool) -> Bool {
-  later.offices.size == earlier.offices.size and every id, office in earlier.offices {
-    later.offices[id].name == office.name
-      and later.offices[id].weight == if is_expelled(id) { 0 } else { office.weight }
-  }
+  later.quorum == earlier.quorum
+    and later.offices.size == earlier.offices.size
+    and every id, office in earlier.offices {
+      later.offices[id].name == office.name
+        and later.offices[id].weight == if is_expelled(id) { 0 } else { office.weight }
+    }
 }

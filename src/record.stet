@@ -12,7 +12,7 @@ pub data Standing {
   justified: Map<CheckpointId, Link> = Map(),
   finalized: Map<CheckpointId, Link> = Map(),
 
-  // Links that have two-thirds, and aren't counted yet. One is parked under its source until that's
+  // Links that have a quorum, and aren't counted yet. One is parked under its source until that's
   // justified, and then waits for any checkpoint that's missing.
   parked: Map<CheckpointId, List<Link>> = Map(),
   waiting: List<Link> = [],
@@ -39,7 +39,7 @@ pub spec fn is_final(standing: Standing, id: CheckpointId) -> Bool {
   id == standing.root or standing.finalized.has(id)
 }
 
-// Two-thirds voted for the link, and it leads from a justified checkpoint to a descendant of it.
+// A quorum voted for the link, and it leads from a justified checkpoint to a descendant of it.
 pub spec fn justifies(standing: Standing, tree: Tree, tally: Tally, link: Link) -> Bool {
   is_backed(tally, link)
     and is_justified(standing, link.source)
@@ -68,7 +68,7 @@ spec fn is_parked(standing: Standing, link: Link) -> Bool {
     and links.has(link)
 }
 
-// The links that are parked or waiting have two-thirds, and every other that does has been counted.
+// The links that are parked or waiting have a quorum, and every other that does has been counted.
 spec fn is_tracked(standing: Standing, tally: Tally) -> Bool {
   (every link in standing.waiting { is_backed(tally, link) })
     and (every _, links in standing.parked {
@@ -131,9 +131,9 @@ pub fn Record.add_vote(edit self, vote: Vote) -> List<Link> {
   claim every link in result { is_counted(@standing, link) }
   claim explains(result, @standing, old @standing)
 
-  had_two_thirds = @tally.has_two_thirds(vote.link)
+  had_quorum = @tally.has_quorum(vote.link)
   @tally.add(vote)
-  if had_two_thirds or not @tally.has_two_thirds(vote.link) { return [] }
+  if had_quorum or not @tally.has_quorum(vote.link) { return [] }
   if not @standing.has_justified(vote.link.source) {
     @standing.parked.get_or_insert(vote.link.source, []).push(vote.link)
     return []

@@ -10,7 +10,8 @@ pub spec fn a_third_offended(tally: Tally) -> Bool {
   3 * weight_of(tally.roster, office => is_offender(tally, office)) >= tally.roster.total
 }
 
-// Two groups that each hold two-thirds share at least a third, and those offices cast both votes.
+// A quorum is at least two-thirds. Two groups that each hold that much share at least a third, and
+// those offices cast both votes.
 proof fn clashing_links(combined: Tally, ours: Tally, a: Link, theirs: Tally, b: Link) {
   require includes(combined, ours) and includes(combined, theirs)
   require is_backed(ours, a) and is_backed(theirs, b) and clash(a, b)

@@ -33,13 +33,15 @@ pub spec fn weight_for(roster: Roster, votes: Map<(OfficeId, Link), Vote>, link:
 }
 
 pub spec fn is_backed(tally: Tally, link: Link) -> Bool {
-  3 * weight_for(tally.roster, tally.votes, link) >= 2 * tally.roster.total
+  quorum = tally.roster.quorum
+  quorum.denominator * weight_for(tally.roster, tally.votes, link)
+    >= quorum.numerator * tally.roster.total
 }
 
-pub fn Tally.has_two_thirds(self, link: Link) -> Bool {
+pub fn Tally.has_quorum(self, link: Link) -> Bool {
   claim result == is_backed(self, link)
 
-  @roster.is_two_thirds(@support.get(link) else 0)
+  @roster.is_quorum(@support.get(link) else 0)
 }
 
 // Ignores a vote that it has already, or that's from an office which isn't on the roster.
