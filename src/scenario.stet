@@ -1,7 +1,7 @@
-// Reads a scenario: the offices and parcels, and then what happens to them. README.md has the
+// Reads a scenario: the offices, parcels and quorum, and then what happens. README.md has the
 // format.
 import ./network { Percent, Side }
-import ./offices { Office, OfficeId, Roster }
+import ./offices { Office, OfficeId, Quorum, Roster }
 import ./titles { Title, Transfer }
 
 pub type Step =
@@ -16,6 +16,7 @@ pub type Scenario {
   pub readonly colluders: Set<OfficeId> = Set(),
   pub readonly owners: Map<Text, Title> = Map(),
   pub readonly steps: List<Step> = [],
+  has_quorum_line: Bool = false,
 }
 
 pub type ScenarioError = at_line(number: Int, message: Text) | no_honest_office
@@ -73,6 +74,7 @@ fn Scenario.add_line(edit self, line: Str, number: Int) {
       if @owners.has(parcel) { fail mistake("there's already a parcel named {parcel}") }
       @owners[parcel] = :owned(owner)
     }
+    ["quorum", share] => @set_quorum(share)
     else => @steps.push(@read_step(words, number))
   }
 }
@@ -84,6 +86,27 @@ fn Scenario.add_office(edit self, name: Str, digits: Str) {
   @roster.add(Office { name, weight }) catch _ {
     fail mistake("the weights add up to more than {Int.max_value()}")
   }
+}
+
+fn Scenario.set_quorum(edit self, share: Str) {
+  if @has_quorum_line { fail mistake("there's already a quorum") }
+  if not @steps.is_empty() { fail mistake("the quorum has to come before the first step") }
+  @roster.set_quorum(read_quorum(share))
+  @has_quorum_line = true
+}
+
+fn read_quorum(share: Str) -> Quorum {
+  (above, some(below)) = share.cut('/') else fail mistake(usage("quorum"))
+  numerator = read_number(above, "a quorum's numerator", 1, 1000)
+  denominator = read_number(below, "a quorum's denominator", 1, 1000)
+  if numerator > denominator { fail mistake("a quorum can't be more than the whole") }
+  if 3 * numerator < 2 * denominator {
+    fail mistake(
+      "a quorum has to be at least 2/3, or a conflict could name less than a third of the weight"
+    )
+  }
+
+  Quorum { numerator, denominator }
 }
 
 // A transfer is numbered by its line.
@@ -145,6 +168,7 @@ table usage(keyword: Str) -> Str {
   "office"    => "expected `office NAME WEIGHT`"
   "colluder"  => "expected `colluder NAME WEIGHT`"
   "parcel"    => "expected `parcel NAME OWNER`"
+  "quorum"    => "expected `quorum N/D`, with no spaces around the slash"
   "transfer"  => "expected `transfer PARCEL from SELLER to BUYER at OFFICE`"
   "award"     => "expected `award PARCEL to NAME at OFFICE`"
   "partition" => "expected `partition OFFICE... | OFFICE...`"
@@ -152,5 +176,5 @@ table usage(keyword: Str) -> Str {
   "loss"      => "expected `loss PERCENT`"
   "rounds"    => "expected `rounds COUNT`"
   "inquiry"   => "expected `inquiry` by itself"
-  else        => "expected office, colluder, parcel, transfer, award, partition, heal, loss, rounds or inquiry"
+  else        => "expected office, colluder, parcel, quorum, transfer, award, partition, heal, loss, rounds or inquiry"
 }

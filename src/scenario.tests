@@ -71,3 +71,31 @@ test "an award is checked like a transfer" {
     == "line 5: harbor is a colluder, and takes no transfers"
   expect complaint("award lot#4 to b") == "line 5: expected `award PARCEL to NAME at OFFICE`"
 }
+
+test "a quorum goes anywhere among the offices and parcels" {
+  var lines = setup.lines()
+  lines.insert(each(0..5), "quorum 750/1000  # By the charter.")
+  scenario = parse(lines.join("\n"))
+  expect scenario.roster.quorum == Quorum { numerator: 750, denominator: 1000 }
+  expect scenario.roster.total == 6 and scenario.steps.is_empty()
+}
+
+test "a quorum is from two-thirds to the whole" {
+  expect complaint("quorum {each("2/3", "666/999", "667/1000", "1/1", "1000/1000")}") == "none"
+  expect complaint("quorum {each("2/1", "1000/999")}")
+    == "line 5: a quorum can't be more than the whole"
+  expect complaint("quorum {each("1/1000", "1/2", "501/1000", "3/5", "666/1000", "665/998")}")
+    == "line 5: a quorum has to be at least 2/3, or a conflict could name less than a third of the weight"
+}
+
+test "a mistake in a quorum line is reported with its line" {
+  expect complaint("quorum {each("", "1", "0.75", "3 / 4", "3/ 4", "3 /4", "3/4 4/5")}")
+    == "line 5: expected `quorum N/D`, with no spaces around the slash"
+  expect complaint("quorum {each("0/0", "/4", "-3/-4", "1.5/2", "1001/1001")}")
+    == "line 5: a quorum's numerator has to be a whole number from 1 to 1000"
+  expect complaint("quorum {each("1/0", "3/", "3/4/5", "1000/1001", "1/9223372036854775808")}")
+    == "line 5: a quorum's denominator has to be a whole number from 1 to 1000"
+  expect complaint("quorum 2/3\nquorum {each("2/3", "3/4")}") == "line 6: there's already a quorum"
+  expect complaint("{each("heal", "loss 0", "rounds 0", "inquiry")}\nquorum 2/3")
+    == "line 6: the quorum has to come before the first step"
+}
