@@ -60,6 +60,7 @@ pub data World {
   checkpoints: List<Checkpoint>,
   cast: List<Vote>,
   root: CheckpointId = chain.genesis,
+  quorum: Quorum = two_thirds,
 }
 
 // A small branching chain, and votes that follow no rule.
@@ -96,6 +97,17 @@ pub fn award(number: Int, claimant: Str) -> Transfer { sale(number, "", claimant
 
 // Titles with no parcel but the mill, and nothing decided.
 pub fn mill(take title: Title) -> Titles { Titles { owners: Map.of_pairs([("mill", title)]) } }
+
+// The denominator is small, so that a side often holds exactly the quorum.
+pub fn random_quorum(seed: Int) -> Quorum {
+  var rng = random.new(~seed)  // The scenario is drawn from the seed itself.
+  denominator = rng.between(3, 12)
+  Quorum { numerator: denominator - rng.below(denominator / 3 + 1), denominator }
+}
+
+pub fn with_quorum(quorum: Quorum, scenario: Str) -> Text {
+  "quorum {quorum.numerator}/{quorum.denominator}\n{scenario}"
+}
 
 fn random_partition(edit rng: random.Rng, is_colluder: [Bool]) -> Text {
   var sides = List<Text>.filled(rng.between(2, 3), "")
@@ -147,12 +159,13 @@ pub fn close_scenario(seed: Int) -> Text {
 }
 
 // The colluders x, y and z take turns to back both sides. Each outweighs all who are left when the
-// one before is expelled, so one conflict can follow another.
-pub fn inquiry_scenario(seed: Int) -> Text {
+// one before is expelled, so one conflict can follow another. Each weighs `ratio` times the next,
+// and a conflict under a higher quorum takes a higher ratio.
+pub fn inquiry_scenario(seed: Int, ratio: Int = 3) -> Text {
   var rng = random.new(seed)
   var honest = List.filled_by(rng.between(2, 4), office => "o{office}")
   var lines: List<Text> = ["parcel mill p0", "parcel barn p0"]
-  lines += ["colluder x 18", "colluder y 6", "colluder z 2"]
+  lines += ["colluder x {2 * ratio * ratio}", "colluder y {2 * ratio}", "colluder z 2"]
   lines += honest.map(name => "office {name} 1")
   rng.shuffle(edit lines)
   for colluder in ["x", "y", "z"] {

@@ -2,9 +2,12 @@
 import codec
 import server/scenarios { CommandResult, run_command }
 import ./chain { CheckpointId, genesis }
-import ./helpers { World, close_scenario, inquiry_scenario, model_breaks_a_rule, random_scenario }
+import ./helpers {
+  World, close_scenario, inquiry_scenario, model_breaks_a_rule, random_quorum, random_scenario,
+  with_quorum,
+}
 import ./model { Book }
-import ./offices { OfficeId, Weight }
+import ./offices { OfficeId, Quorum, Weight, two_thirds }
 import ./record { Record }
 import ./votes { Vote }
 
@@ -236,7 +239,7 @@ fn holdings_after(input: Str, seed: Int) -> List<Holding> {
 }
 
 // What the model carries from one expulsion to the next.
-data Term { weights: List<Weight>, root: CheckpointId, book: Book }
+data Term { weights: List<Weight>, quorum: Quorum, root: CheckpointId, book: Book }
 
 // All that the honest offices have received between them.
 fn model_world(term: Term, holdings: [Holding]) -> World {
@@ -246,6 +249,7 @@ fn model_world(term: Term, holdings: [Holding]) -> World {
     checkpoints: Set.of(checkpoints).keys(),
     cast: Set.of(holdings.flat_map(held => held.record.tally.votes.values())).keys(),
     root: term.root,
+    quorum: term.quorum,
   }
 }
 
@@ -400,12 +404,14 @@ fn expect_inquiry(section: Str, earlier: [Str], seed: Int, edit term: Term) {
   expect lines[end..].join("\n") == expected
 }
 
-fn expect_model_report(input: Str, seed: Int) {
+// The model is told the quorum, so that it doesn't depend on how that line is read.
+fn expect_model_report(input: Str, seed: Int, quorum: Quorum = two_thirds) {
   plan = scenario.parse(input)
   ran = run_command("--seed={seed}", input)
   var sections: List<Text> = ran.stdout.split_text("\n\n").map(section => "{section}")
   var term = Term {
     weights: plan.roster.offices.map(office => office.weight),
+    quorum,
     root: genesis,
     book: Book { holders: Map.of(plan.owners.keys(), parcel => (parcel, ["p0"])) },
   }
@@ -448,4 +454,20 @@ test "the command prints what the model does, with inquiries and awards" (seed: 
 // simulation.tests shows that these seeds reach repeated conflicts, disputes and awards.
 test "the command prints what the model does, for inquiries that are known to vary" with scenarios {
   with_tool(() => for seed in 0..200 { expect_model_report(inquiry_scenario(seed), seed) })
+}
+
+fn expect_model_reports_under_quorum(seed: Int) {
+  quorum = random_quorum(seed)
+  for input in [random_scenario(seed), inquiry_scenario(seed, ratio: 10)] {
+    expect_model_report(with_quorum(quorum, input), seed, quorum)
+  }
+}
+
+test "the command prints what the model does, under any quorum" (seed: Int) with scenarios {
+  with_tool(() => expect_model_reports_under_quorum(seed))
+}
+
+// simulation.tests shows that these quorums prevent some conflicts, and not others.
+test "the command prints what the model does, for quorums that are known to vary" with scenarios {
+  with_tool(() => for seed in 0..100 { expect_model_reports_under_quorum(seed) })
 }

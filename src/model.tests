@@ -16,7 +16,8 @@ fn is_above(world: World, id: CheckpointId, ancestor: CheckpointId) -> Bool {
 
 pub fn justifies(world: World, link: Link) -> Bool {
   voters = Set.of(world.cast.filter(vote => vote.link == link).map(vote => vote.office))
-  3 * voters.keys().sum(office => world.weights[office]) >= 2 * world.weights.sum()
+  support = voters.keys().sum(office => world.weights[office])
+  support >= (world.weights.sum() * world.quorum.numerator).ceil_div(world.quorum.denominator)
     and is_above(world, link.target, link.source)
     and is_justified(world, link.source)
 }

@@ -1,5 +1,6 @@
 // A scenario's own quorum, through the real main on a simulated machine.
 import server/scenarios { CommandResult, run_command }
+import ./helpers { inquiry_scenario, random_scenario }
 import ./main
 
 fn with_tool(scene: fn()) { scenarios.run(main.main, autostart: false, scene) }
@@ -230,4 +231,13 @@ test "a quorum under which a conflict could name less than a third is bad input"
     """
   why = "a conflict could name less than a third of the weight"
   with_tool(() => expect_refusal(input, "line 4: a quorum has to be at least 2/3, or {why}"))
+}
+
+test "a quorum of two-thirds gives the same answer as a blank line" (seed: Int) with scenarios {
+  args = "--trace --seed={seed}"
+  with_tool(
+    () => for rest in [random_scenario(seed), inquiry_scenario(seed)] {
+      expect run_command(args, input: "quorum 2/3\n{rest}") == run_command(args, input: "\n{rest}")
+    }
+  )
 }

@@ -1,5 +1,5 @@
 import ./chain { genesis }
-import ./helpers { inquiry_scenario, random_scenario }
+import ./helpers { inquiry_scenario, random_quorum, random_scenario, with_quorum }
 import ./titles { Transfer }
 
 data Ending { scenario: Scenario, simulation: Simulation, audit: Audit }
@@ -83,8 +83,13 @@ fn Ending.colluding_weight(self) -> Int {
   @scenario.colluders.keys().sum(office => @scenario.roster.offices[office].weight)
 }
 
+// A test that calls this runs twice: on the scenario as it is, and under a random quorum.
+fn under_each_quorum(text: Str, seed: Int) -> Text {
+  if each(false, true) { with_quorum(random_quorum(seed), text) } else { text }
+}
+
 test "in any run, only colluders are accused, and a conflict names a third" (seed: Int) {
-  ending = ending_of(random_scenario(seed), seed)
+  ending = ending_of(under_each_quorum(random_scenario(seed), seed), seed)
   expect ending.audit.accusations.all((office, _) => ending.scenario.colluders.has(office))
   if ending.audit.conflict is not none {
     expect 3 * ending.audit.accused_weight >= ending.scenario.roster.total
@@ -119,7 +124,8 @@ test "in any run, no office takes back a transfer that it has treated as final" 
 }
 
 test "with under a third colluding, a healed network decides every transfer once" (seed: Int) {
-  ending = ending_of(random_scenario(seed) + "\nheal\nloss 0\nrounds 2", seed)
+  start = under_each_quorum(random_scenario(seed), seed)
+  ending = ending_of(start + "\nheal\nloss 0\nrounds 2", seed)
   if 3 * ending.colluding_weight() >= ending.scenario.roster.total { return }
 
   lodged = ending.scenario.steps.filter_map(step => if step is :lodge(_, sale) {
@@ -166,7 +172,8 @@ test "an award that's lodged just before an expulsion reaches every office, what
 }
 
 test "once under a third is left colluding, a healed network decides every transfer" (seed: Int) {
-  ending = ending_of(inquiry_scenario(seed) + "\ninquiry\nheal\nloss 0\nrounds 2", seed)
+  start = under_each_quorum(inquiry_scenario(seed), seed)
+  ending = ending_of(start + "\ninquiry\nheal\nloss 0\nrounds 2", seed)
   roster = ending.simulation.roster
   colluding = ending.scenario.colluders.keys().sum(office => roster.offices[office].weight)
   if 3 * colluding >= roster.total { return }
@@ -191,4 +198,21 @@ test "the random inquiries reach repeated conflicts, disputes and awards that ta
   }
 
   expect repeats >= 10 and disputes >= 10 and awards >= 10
+}
+
+fn Ending.conflicts_at_inquiries(self) -> Int {
+  @simulation.inquiries.count(inquiry => inquiry.findings.conflict is not none)
+}
+
+test "the random quorums above two-thirds prevent some conflicts, and not others" {
+  var prevented = 0, left = 0
+  for seed in 0..100 {
+    (quorum, text) = (random_quorum(seed), inquiry_scenario(seed, ratio: 10))
+    if 3 * quorum.numerator == 2 * quorum.denominator { continue }
+    conflicts = ending_of(with_quorum(quorum, text), seed).conflicts_at_inquiries()
+    if conflicts < ending_of("\n{text}", seed).conflicts_at_inquiries() { prevented += 1 }
+    if conflicts > 0 { left += 1 }
+  }
+
+  expect prevented >= 10 and left >= 10
 }
