@@ -28,6 +28,15 @@ heal
 rounds 2
 END
 
+play 'the heaviest side is one short of the whole' 0 'at a, b \(checkpoint 1:' <<END
+quorum 1000/1000
+office a 9223372036854775806
+office b 1
+rounds 2
+partition a | b
+rounds 50000
+END
+
 play 'sales pile up on a branch' 0 '^  mill  p40000$' <<END
 $three
 partition a | b c
