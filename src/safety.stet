@@ -1,7 +1,7 @@
 // The proof that conflicting finality takes offenses by a third of the weight. Nothing here runs.
 import ./chain { CheckpointId, descends }
 import ./evidence { is_offender }
-import ./offices { OfficeId, weight_of }
+import ./offices { OfficeId, Quorum, weight_of }
 import ./record { Record, is_final, is_justified, justified_is_rooted }
 import ./tally { Tally, has_voted, includes, is_backed, weight_for }
 import ./votes { Link, clash }
@@ -10,14 +10,20 @@ pub spec fn a_third_offended(tally: Tally) -> Bool {
   3 * weight_of(tally.roster, office => is_offender(tally, office)) >= tally.roster.total
 }
 
-// A quorum is at least two-thirds. Two groups that each hold that much share at least a third, and
-// those offices cast both votes.
+proof fn quorum_holds_two_thirds(quorum: Quorum, weight: Int, total: Int) {
+  require total >= 0 and quorum.denominator * weight >= quorum.numerator * total
+  claim 3 * weight >= 2 * total
+}
+
+// Two groups that each hold two-thirds share at least a third, and those offices cast both votes.
 proof fn clashing_links(combined: Tally, ours: Tally, a: Link, theirs: Tally, b: Link) {
   require includes(combined, ours) and includes(combined, theirs)
   require is_backed(ours, a) and is_backed(theirs, b) and clash(a, b)
   claim a_third_offended(combined)
 
   roster = combined.roster
+  quorum_holds_two_thirds(roster.quorum, weight_for(roster, ours.votes, a), roster.total)
+  quorum_holds_two_thirds(roster.quorum, weight_for(roster, theirs.votes, b), roster.total)
   prove every office in 0..roster.offices.size {
     if has_voted(ours, office, a) and has_voted(theirs, office, b) { is_offender(combined, office) }
   }

@@ -58,6 +58,7 @@ pub type Simulation {
     node.office == office and node.record.tally.roster == @roster
   }
   claim every office, key in @colluder_keys { key.office == office and not @nodes.has(office) }
+  claim every inquiry in @inquiries { inquiry.roster.quorum == @roster.quorum }
   // No inquiry accuses an honest office, and those that it accuses have no key to vote with.
   claim every office: OfficeId {
     if is_expelled(@inquiries, office) {
@@ -103,8 +104,8 @@ spec fn is_genuine(nodes: Map<OfficeId, Node>, message: Message) -> Bool {
   }
 }
 
-// It has the scenario's roster, less the weight of the expelled, and a node for each of its honest
-// offices and no others.
+// It has the scenario's quorum and roster, less the weight of the expelled, and a node for each of
+// its honest offices and no others.
 pub spec fn Simulation.is_of(self, scenario: Scenario) -> Bool {
   is_without(@roster, scenario.roster, office => is_expelled(@inquiries, office))
     and every office: OfficeId {
