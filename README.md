@@ -5,10 +5,11 @@ the network splits and some offices collude. It prints the final titles, and for
 broke a voting rule, the two votes that show it. An inquiry expels those offices, and settles the
 titles.
 
-Offices vote for links between checkpoints in a branching chain. Two-thirds of the weight on one
-link from a justified ancestor *justifies* a checkpoint. It's *final* once its direct child is
-justified from it, which settles its batch and all those before it. It's an offense to cast two
-different votes at one height, or a vote that starts below and ends above another of your own.
+Offices vote for links between checkpoints in a branching chain. A *quorum* is two-thirds of the
+weight, unless the scenario sets its own. A quorum on one link from a justified ancestor *justifies*
+a checkpoint. It's *final* once its direct child is justified from it, which settles its batch and
+all those before it. It's an offense to cast two different votes at one height, or a vote that
+starts below and ends above another of your own.
 
 ## Running it
 Build it with `stet build`, which writes tmp/main.
@@ -39,14 +40,15 @@ messages are lost and the order of the rest. The exit code is 0 if no final chec
 if any inquiry or the closing audit finds that some do, and 2 for bad input.
 
 ## Scenarios
-Offices, colluders and parcels come first, and the other lines then happen in order. A name is one
-word, and a word that starts with `#` begins a comment.
+Offices, colluders, parcels and the quorum come first, in any order, and the other lines then happen
+in order. A name is one word, and a word that starts with `#` begins a comment.
 
 | Line | Meaning |
 |-|-|
 | `office NAME WEIGHT` | An honest office. There has to be at least one. |
 | `colluder NAME WEIGHT` | An office that backs every link that an honest office on any of its sides votes for. It hands its vote to one such office, whatever the loss. |
 | `parcel NAME OWNER` | A title at the start. |
+| `quorum N/D` | The share of the total weight that a link needs, such as `3/4`. Without this line, it's `2/3`. |
 | `transfer PARCEL from SELLER to BUYER at OFFICE` | Lodges a sale at an honest office. |
 | `partition A B \| C D` | Splits the network into any number of sides. An honest office is on exactly one, and a colluder on as many as you like. |
 | `heal` | Joins the network again. What the partition held back is sent in the next round. |
@@ -54,6 +56,14 @@ word, and a word that starts with `#` begins a comment.
 | `rounds COUNT` | Runs that many rounds. In round N, offices propose and vote for a checkpoint at height N. |
 | `inquiry` | Audits the honest offices' combined records, whatever the partition or loss. If anyone is accused, it expels them and settles the titles. |
 | `award PARCEL to NAME at OFFICE` | Lodges a court's ruling. It's a transfer that takes effect exactly when the parcel is then disputed and NAME is a claimant. |
+
+A quorum's N and D are whole numbers from 1 to 1000, with no spaces around the slash, and needn't be
+in lowest terms. Exactly that share is enough, and nothing is rounded. It holds at every office and
+in every audit, and after an expulsion it's the same share of the weight that remains.
+
+**A quorum has to be at least two-thirds,** and at most the whole. A smaller majority, such as 3/5,
+would let a conflict name less than a third of the weight (see NOTES.md). A quorum outside that range
+is bad input, as is a second `quorum` line, or one that follows a step.
 
 Every office keeps every vote, so memory grows with the rounds times the square of the offices. Ten
 offices take about 1 s and 0.6 GB for 10,000 rounds, and a hundred take 3 s and 2.2 GB for 500. Each
@@ -80,6 +90,12 @@ Three rules bend for this, and no further:
 - An office never takes back its history, except that an expulsion replaces it.
 - Titles come only from final batches, but after an expulsion those may be of several histories.
 - Only its owner can sell a parcel, but an award of a disputed one needs no seller.
+
+There are two limits:
+- A sale that's lodged twice is two transfers. If Ada's sale to Bo is lodged on both sides of a
+  conflict, and Bo sells on to Cy on one, Bo is still a claimant beside Cy.
+- An award that's still undecided at an inquiry is handed on like any transfer, so it can end a
+  dispute that the court never saw.
 
 examples/award.txt goes from a double sale to an award:
 
@@ -129,9 +145,13 @@ It prints this, and exits with 1:
     No office is accused.
 
 ## What's proved
-These hold for any weights, and for any checkpoints and votes in any order. Those about a run hold
-for any scenario and seed. They're about calls that return, so they don't rule out a panic or
-running out of memory.
+These hold for any weights, any quorum from two-thirds to the whole, and any checkpoints and votes in
+any order. Those about a run hold for any scenario and seed. They're about calls that return, so they
+don't rule out a panic or running out of memory.
+
+**A run has one quorum,** the scenario's, at every office, at each inquiry and in the closing audit
+(src/simulation.stet). A link meets it exactly when its voters hold at least that share of the weight
+then in force (src/tally.stet).
 
 **The audit of a run,** at each inquiry and at the end, as the command hands it to its report
 (`Simulation.audit` in src/simulation.stet, resting on src/audit.stet):
@@ -197,4 +217,4 @@ ties a vote in its name to it.
 - That a checkpoint's hash covers its parent and its batch.
 - That the network delivers, loses and holds back messages as the scenario says, and what the
   colluders do. Only that it never makes up or alters a message is proved.
-- Reading scenarios, including which offices they make colluders.
+- Reading scenarios, including their quorum and which offices they make colluders.
