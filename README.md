@@ -145,76 +145,74 @@ It prints this, and exits with 1:
     No office is accused.
 
 ## What's proved
-These hold for any weights, any quorum from two-thirds to the whole, and any checkpoints and votes in
-any order. Those about a run hold for any scenario and seed. They're about calls that return, so they
-don't rule out a panic or running out of memory.
+These hold for any scenario and seed, whatever its weights, its quorum and the order of its messages.
+They don't rule out a crash, or running out of memory.
 
-**A run has one quorum,** the scenario's, at every office, at each inquiry and in the closing audit
-(src/simulation.stet). A link meets it exactly when its voters hold at least that share of the weight
-then in force (src/tally.stet).
+**The proofs about titles begin at the batches, and stop short of the report.** It's only tested that
+a run starts with the scenario's owners, that batches hold just the transfers that were lodged, and
+that the report prints the right titles and disputes.
 
-**The audit of a run,** at each inquiry and at the end, as the command hands it to its report
-(`Simulation.audit` in src/simulation.stet, resting on src/audit.stet):
-- **An honest office is never accused or expelled.** Every vote that's recorded in its name was sent,
-  every one that's sent in its name was signed by its voter, and a voter never signs two that are an
-  offense.
+**The quorum** (src/simulation.stet, src/tally.stet):
+- **A run has one quorum,** the scenario's, at every office and in every audit. A link meets it
+  exactly when its voters hold at least that share of the weight then in force.
+
+**Every audit,** at an inquiry or at the end (src/simulation.stet, src/audit.stet):
+- **An honest office is never accused or expelled.**
 - **Evidence is real.** Each accusation has two votes that were sent in the accused office's name,
   and are the offense that it names. An office is accused whenever honest offices hold two such
   votes between them.
 - **A conflict names a third.** If the honest offices' combined records make two checkpoints final,
   and the higher isn't built on the lower, the accused hold at least a third of the weight then in
-  force (the argument is in src/safety.stet). No one office need have seen either become final.
-- **A conflict is reported exactly when there is one,** and the exit code is 1 if any audit finds
-  one, and otherwise 0 (src/main.stet). No conflict in the audited records has its higher checkpoint
-  below the one that's reported. That none is missed, and that none is lower, suppose that SHA-256
-  has no collision among the run's checkpoints. Nothing else here does.
+  force (src/safety.stet). That's so even if no single office saw either become final.
+- **A conflict is found exactly when those records have one.** Of several, it's the lowest, going by
+  the higher of its two checkpoints. The exit code is 1 if any audit finds one, and otherwise 0
+  (src/main.stet). This rule assumes that no two checkpoints have the same SHA-256 hash.
 
-**An inquiry** (`Simulation.inquire`, resting on src/settlement.stet):
-- **Just the accused lose their weight,** and they're left with no key to vote with. If nobody is
-  accused, the offices, their titles and the network are as they were.
-- **It settles parcels and transfers by the rules above,** over just the histories that are final in
-  the combined records.
+**An inquiry** (src/simulation.stet, src/settlement.stet):
+- **Just the accused lose their weight,** and they can't vote again. If nobody is accused, the
+  offices, their titles and the network are as they were.
+- **An expulsion settles each parcel by step 2 above,** from just the histories that are final in
+  the combined records. Each transfer that they decided stays decided. Handing on the undecided
+  ones, and dropping the other messages, are only tested.
 - **It loses no final sale and invents none.** Whoever got a parcel in one of those histories is its
-  owner or a claimant afterwards, or sold it on in one. If a title changes, everyone that it names
-  was the owner at the end of one.
+  owner or a claimant afterwards, or sold it on in one. If a title changes, its new owner, or each
+  claimant, owned the parcel at the end of one of them.
 - **A dispute only changes if one of those histories has an award to a claimant.**
 - **All honest offices leave an expulsion with the same titles,** and at the same checkpoint.
 
-**An office** (src/node.stet):
-- **Its record keeps the checkpoints and members' votes that it's given, and justifies and finalizes
-  exactly what the rules say,** counting each office once for a link (src/record.stet,
-  src/tally.stet).
-- **Its history ends at a final checkpoint, only ever grows at the end, and never lags:** nothing
-  that's final in its record is built on that end. The exception is starting afresh. No round does
-  that, or swaps it for an office with another history (src/simulation.stet).
-- **Its titles are what you get from every transfer of that history, in order,** and from no others,
-  given those that it started from. A transfer takes effect exactly when it hasn't been decided
-  before, and is either a sale by the owner or an award of a disputed parcel to a claimant
-  (src/titles.stet).
+**An honest office** (src/node.stet):
+- **It justifies and finalizes exactly what the rules say,** from all the checkpoints and votes that
+  it has received. It counts each office once for a link (src/record.stet).
+- **Its history ends at a final checkpoint, and no round takes any of it back.** The history grows as
+  soon as the office sees a checkpoint that extends it become final. That nothing between the rounds
+  replaces it, apart from an expulsion, is only tested.
+- **Its titles come from that history alone,** by applying each transfer, in order, to the starting
+  titles. A transfer takes effect exactly when it hasn't been decided before, and is either a sale
+  by the owner or an award of a disputed parcel to a claimant (src/titles.stet).
 - **It only votes from the highest justified checkpoint that extends its history,** for a descendant
-  at the round's height. Its search for a branch from there finds the longest, up to that round, and
-  the lowest hash in a tie (src/chain.stet).
+  at the round's height.
 
 Signatures are simulated. The compiler checks that only an office's key can make its votes, that a
 key can't be copied, and that only src/simulation.stet issues keys. For a colluder, that's all that
 ties a vote in its name to it.
 
 ## What's only tested
-- The printed text: that the report shows the titles, the conflict and the evidence that it's given.
-  On random scenarios, the command's inquiries, titles, conflict, evidence and exit code are
-  compared with a plain model's. A label is proved to have enough of its hash to tell it from those
-  that it's listed with. That the report lists all that it prints is only tested.
+Besides the gaps that are named above:
+- Reading scenarios, including their quorum and which offices collude, and playing each of their
+  lines.
+- The printed text. On random scenarios, the command's inquiries, titles, conflict, evidence and exit
+  code are compared with a plain model's. The count of digits that tells a checkpoint's hash from a
+  list of others is proved. That the list has all the report's checkpoints is only tested.
 - That offices propose and vote at all, and so make progress: with under a third colluding, two
   rounds on a healed network with no loss decide every transfer. This is tried on random scenarios.
-- That nothing between the rounds but an expulsion swaps an office's history or its starting titles.
-- That each `inquiry` line holds one, and that an expulsion hands out the undecided transfers and
-  drops the other messages.
-- That proposals and votes go to the branch that the search finds, which transfers go into a batch,
-  and whose turn it is. Also the choice between justified checkpoints at one height.
-- Which lower checkpoint is shown with a conflict. The search is proved to give the nearest, but that
-  claim isn't carried through to the run's audit.
-- That time grows in step with the rounds, through partitions and loss (test/long-runs.sh).
+- That proposals and votes go to the longest branch, and the lowest hash in a tie. Only the search
+  for that branch is proved.
+- Which transfers go into a batch, whose turn it is to propose, and the choice between justified
+  checkpoints at one height.
+- That a conflict's higher checkpoint is shown with the nearest final one at or below it. Only the
+  search for that one is proved.
+- That time grows in step with the rounds, for a few offices, through partitions and loss
+  (test/long-runs.sh).
 - That a checkpoint's hash covers its parent and its batch.
 - That the network delivers, loses and holds back messages as the scenario says, and what the
-  colluders do. Only that it never makes up or alters a message is proved.
-- Reading scenarios, including their quorum and which offices they make colluders.
+  colluders do. It's proved only that the network never makes up or alters a message.
