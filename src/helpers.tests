@@ -109,7 +109,7 @@ pub fn with_quorum(quorum: Quorum, scenario: Str) -> Text {
   "quorum {quorum.numerator}/{quorum.denominator}\n{scenario}"
 }
 
-fn random_partition(edit rng: random.Rng, is_colluder: [Bool]) -> Text {
+pub fn random_partition(edit rng: random.Rng, is_colluder: [Bool]) -> Text {
   var sides = List<Text>.filled(rng.between(2, 3), "")
   for office, colludes in is_colluder {
     home = rng.below(sides.size)

@@ -1,6 +1,12 @@
 // The transfers of one parcel that one office takes are decided in the order of their lines.
+import random
 import server/scenarios { CommandResult, run_command }
+import ./helpers { inquiry_scenario, random_partition }
 import ./main
+import ./offices { OfficeId }
+import ./scenario
+import ./simulation
+import ./titles { Transfer }
 
 fn with_tool(scene: fn()) { scenarios.run(main.main, autostart: false, scene) }
 
@@ -94,4 +100,59 @@ test "a sale waits for an earlier one that mild loss delays" with scenarios {
   with_tool(() => {
     expect run_command("--seed 39", input).stdout.lines()[1..3] == ["  mill  cy", ""]
   })
+}
+
+// The mill goes from p0 to p8 by eight sales at one office, while the network keeps changing.
+fn line_of_sales(seed: Int, has_colluder: Bool) -> Text {
+  var rng = random.new(seed), lines: List<Text> = ["parcel mill p0"]
+  is_colluder = [false, false, false, has_colluder]
+  for office, colludes in is_colluder {
+    lines.push("{if colludes { "colluder" } else { "office" }} o{office} {rng.between(1, 5)}")
+  }
+
+  home = rng.below(3)
+  for seller in 0..8 {
+    lines.push(if rng.chance(0.5) { random_partition(edit rng, is_colluder) } else { "heal" })
+    lines.push("loss {[0, 0, 20, 60, 100][rng.below(5)]}")
+    lines.push("transfer mill from p{seller} to p{seller + 1} at o{home}")
+    if rng.chance(0.5) { lines.push(random_partition(edit rng, is_colluder)) }
+    lines.push("rounds {rng.below(3)}")
+    if rng.chance(0.2) { lines.push("inquiry") }
+  }
+
+  lines.join("\n")
+}
+
+test "a line of good sales at one office reaches its last buyer, whatever the network does" (
+  seed: Int,
+) {
+  text = line_of_sales(seed, has_colluder: each(false, true)) + "\ninquiry\nheal\nloss 0\nrounds 2"
+  played = simulation.play(scenario.parse(text), seed, _ => {})
+  for _, node in played.nodes {
+    expect node.titles(played.opening).owners["mill"] == :owned("p8")
+  }
+}
+
+test "every branch has an office's transfers of a parcel in order, and skips none" (seed: Int) {
+  plan = scenario.parse(each(line_of_sales(seed, has_colluder: true), inquiry_scenario(seed)))
+  var queues = Map<(OfficeId, Text), List<Transfer>>()
+  for step in plan.steps {
+    :lodge(office, transfer) = step else continue
+    queues.get_or_insert((office, transfer.parcel), []).push(transfer)
+  }
+
+  _ = simulation.play(plan, seed, so_far => {
+    for _, queue in queues { expect_in_order(queue, so_far) }
+  })
+}
+
+fn expect_in_order(queue: [Transfer], played: simulation.Simulation) {
+  undecided = queue.filter(transfer => not played.opening.outcomes.has(transfer.number))
+  for _, node in played.nodes {
+    tree = node.record.tree
+    for tip in tree.checkpoints.keys().filter(id => tree.descends_from(id, tree.root)) {
+      taken = tree.transfers_between(tree.root, tip).filter(transfer => queue.has(transfer))
+      expect taken == undecided.first_items(taken.size)
+    }
+  }
 }
