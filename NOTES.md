@@ -27,6 +27,8 @@
 10. A disputed parcel gets an owner only through a final award to one of its claimants.
 11. A run has one quorum, at every office and in every audit, before and after an expulsion. It's
     two-thirds unless the scenario sets it, so `quorum 2/3` gives the same answer as a blank line.
+12. In every history, transfers of one parcel that were lodged at one office are decided in the order
+    of their lines, whatever the loss or partition.
 
 ## Other rules
 - Weights are whole numbers from 1, and their total fits in 63 bits.
@@ -49,7 +51,7 @@
   the first that it saw justified. It takes the longest branch from there, and the lowest hash in a
   tie.
 - A batch has its transfers in the order of their lines. One whose seller isn't the owner at that
-  point is refused for good, even if the sale to that seller was only delayed.
+  point is refused for good.
 - A transfer on a branch that's given up goes into a later batch.
 - Names are compared byte for byte, so two spellings of José are different people.
 - Sellers don't sign transfers. The office that takes one is trusted to have checked who lodged it.

@@ -57,6 +57,10 @@ in order. A name is one word, and a word that starts with `#` begins a comment.
 | `inquiry` | Audits the honest offices' combined records, whatever the partition or loss. If anyone is accused, it expels them and settles the titles. |
 | `award PARCEL to NAME at OFFICE` | Lodges a court's ruling. It's a transfer that takes effect exactly when the parcel is then disputed and NAME is a claimant. |
 
+Transfers of one parcel that are lodged at one office, awards included, are decided in the order of
+their lines. A proposer leaves one out of its batch until each earlier one is in that batch, is in
+the history that it builds on, or was decided before an expulsion. Nothing else waits.
+
 A quorum's N and D are whole numbers from 1 to 1000, with no spaces around the slash, and needn't be
 in lowest terms. Exactly that share is enough, and nothing is rounded. It holds at every office and
 in every audit, and after an expulsion it's the same share of the weight that remains.
@@ -207,6 +211,8 @@ Besides the gaps that are named above:
   rounds on a healed network with no loss decide every transfer. This is tried on random scenarios.
 - That proposals and votes go to the longest branch, and the lowest hash in a tie. Only the search
   for that branch is proved.
+- That one office's transfers of a parcel are decided in order. This is tried on every branch of
+  random runs.
 - Which transfers go into a batch, whose turn it is to propose, and the choice between justified
   checkpoints at one height.
 - That a conflict's higher checkpoint is shown with the nearest final one at or below it. Only the

@@ -289,7 +289,8 @@ fn model_title_lines(plan: Scenario, book: Book) -> List<Text> {
   })
 
   for step in plan.steps {
-    :lodge(_, lodged) = step else continue
+    :lodge(_, lodging) = step else continue
+    lodged = lodging.transfer
     if book.done.has(lodged) { continue }
     (what, why) = if lodged.seller == "" {
       ("awarded to {lodged.buyer}", "{lodged.buyer} wasn't a claimant")

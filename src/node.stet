@@ -4,13 +4,13 @@
 // Time is in rounds, and round N makes the checkpoint at height N.
 import ./chain { Checkpoint, CheckpointId, batches, descends }
 import ./offices { OfficeId, Roster }
-import ./pool { Pool }
+import ./pool { Lodging, Pool }
 import ./record { Record, is_counted, is_direct, is_final, is_justified }
-import ./titles { Titles, Transfer }
+import ./titles { Titles }
 import ./voter { Voter }
 import ./votes { Link, SigningKey, Vote, clash }
 
-pub type Message = transfer(Transfer) | checkpoint(Checkpoint) | vote(Vote)
+pub type Message = transfer(Lodging) | checkpoint(Checkpoint) | vote(Vote)
 
 pub spec fn is_vote(message: Message, office: OfficeId, link: Link) -> Bool {
   message is :vote(vote) and vote.office == office and vote.link == link
@@ -89,7 +89,7 @@ pub fn Node.new(take roster: Roster, take key: SigningKey) -> Node {
 }
 
 // Gives up its history after an expulsion. Its voter still remembers what it has signed.
-pub fn Node.start_afresh(edit self, take roster: Roster, undecided: [Transfer]) {
+pub fn Node.start_afresh(edit self, take roster: Roster, undecided: [Lodging]) {
   require roster.total > 0
   claim @office == old @office and @signed() == (old self).signed()
   claim @record.tally.roster == old roster and @record.tally.votes.is_empty()
@@ -100,7 +100,7 @@ pub fn Node.start_afresh(edit self, take roster: Roster, undecided: [Transfer]) 
   @head = root
   @anchor = root
   @pool = Pool(root)
-  for transfer in undecided { @pool.add(transfer) }
+  for lodging in undecided { @pool.add(lodging) }
 }
 
 // Messages may come in any order, and more than once.
@@ -119,7 +119,7 @@ pub fn Node.receive(edit self, message: Message) {
   }
 
   links = match message {
-    :transfer(transfer) => return @pool.add(transfer)
+    :transfer(lodging) => return @pool.add(lodging)
     :checkpoint(checkpoint) => @record.add_checkpoint(checkpoint)
     :vote(vote) => @record.add_vote(vote)
   }

@@ -18,7 +18,7 @@ fn Node.mill_title(self) -> titles.Title { @titles(mill(:owned("ada"))).owners["
 
 test "a sale changes the title when its batch is final, and not when it's only justified" {
   var node = first_office()
-  node.receive(:transfer(sale(1, "ada", "bo")))
+  node.receive(:transfer(Lodging { transfer: sale(1, "ada", "bo") }))
   first = node.propose(1)[0]
   node.hear([first])
   node.hear_votes(genesis, first.id)
@@ -70,7 +70,7 @@ test "an office extends the longest branch, and votes only at the round's height
 
 test "an office leaves a longer branch for a justified one, and takes its transfers along" {
   var node = first_office()
-  node.receive(:transfer(sale(1, "ada", "bo")))
+  node.receive(:transfer(Lodging { transfer: sale(1, "ada", "bo") }))
   node.hear(node.propose(3))
   other = branch(genesis, 1, proposer: 1)
   node.hear(other)
@@ -117,11 +117,12 @@ test "an office keeps its history when a conflicting one becomes final" {
 
 test "an office that starts afresh builds on the new root, by the weights that are left" {
   var node = first_office()
-  node.receive(:transfer(sale(1, "ada", "bo")))
+  node.receive(:transfer(Lodging { transfer: sale(1, "ada", "bo") }))
   node.hear(node.propose(5))
   expect node.vote(5) is not none
 
-  node.start_afresh(roster_of([1, 1, 1]).without([1, 2], since: 5), [sale(2, "ada", "cy")])
+  undecided = [Lodging { transfer: sale(2, "ada", "cy") }]
+  node.start_afresh(roster_of([1, 1, 1]).without([1, 2], since: 5), undecided)
   expect node.head == CheckpointId { height: 5, digest: [0; 32] }
   for round in 6..=7 {
     proposed = node.propose(round)

@@ -137,8 +137,8 @@ test "every branch has an office's transfers of a parcel in order, and skips non
   plan = scenario.parse(each(line_of_sales(seed, has_colluder: true), inquiry_scenario(seed)))
   var queues = Map<(OfficeId, Text), List<Transfer>>()
   for step in plan.steps {
-    :lodge(office, transfer) = step else continue
-    queues.get_or_insert((office, transfer.parcel), []).push(transfer)
+    :lodge(office, lodging) = step else continue
+    queues.get_or_insert((office, lodging.transfer.parcel), []).push(lodging.transfer)
   }
 
   _ = simulation.play(plan, seed, so_far => {

@@ -1,29 +1,51 @@
-// The transfers that an office has heard of, and which of them its branch still lacks.
+// The transfers that an office has heard of, and which of them can go into its next batch.
 import ./chain { CheckpointId, Tree, genesis }
-import ./titles { Transfer }
+import ./titles { Titles, Transfer }
 
+// News of a transfer. It has to wait for `previous`, the number of the last transfer of that parcel
+// that was lodged at the same office. Only the transfer goes into a batch, and so into a hash.
+pub data Lodging { transfer: Transfer, previous: Int? = none }
+
+// What the opening titles have decided never comes up in a batch, so it mustn't be waited for.
+pub fn Lodging.since(self, opening: Titles) -> Lodging {
+  is_decided = @previous is some(number) and opening.outcomes.has(number)
+  Lodging { transfer: @transfer, previous: if is_decided { none } else { @previous } }
+}
+
+// Each transfer is known by its number.
 pub type Pool {
   tip: CheckpointId,
-  heard: Set<Int> = Set(),
-  included: Map<Int, Int> = Map(),      // How often each number comes up on the way to `tip`.
-  waiting: Map<Int, Transfer> = Map(),  // Those that are heard of, and aren't included.
+  heard: Map<Int, Lodging> = Map(),
+  next: Map<Int, Int> = Map(),      // The one that waits for each, if that's been heard of.
+  included: Map<Int, Int> = Map(),  // How often each comes up on the way to `tip`.
+  ready: Set<Int> = Set(),          // Heard of and not included, with nothing left to wait for.
 }
 
 pub fn Pool.new(root: CheckpointId = genesis) -> Pool { Pool { tip: root } }
 
 // News of a transfer can come after its batch.
-pub fn Pool.add(edit self, transfer: Transfer) {
-  @heard.add(transfer.number)
-  @recount(transfer, 0)
+pub fn Pool.add(edit self, lodging: Lodging) {
+  number = lodging.transfer.number
+  @heard[number] = lodging
+  if lodging.previous is some(previous) { @next[previous] = number }
+  @refresh(number)
 }
 
 // Returns the transfers that aren't in the history of `tip`, in the order that they were lodged. So
-// a transfer on a branch that was given up goes into a new batch.
+// a transfer on a branch that was given up goes into a new batch. One is left out until its
+// previous one is in that history or this batch, and until then it costs no time here.
 pub fn Pool.next_batch(edit self, tree: Tree, tip: CheckpointId) -> List<Transfer> {
   claim every at in 1..result.size { result[at - 1].number <= result[at].number }
 
   @move_to(tree, tip)
-  @waiting.values().sorted_by(transfer => transfer.number)
+  var batch = List<Transfer>(), numbers = @ready.keys()
+  while numbers.pop() is some(number) {
+    batch.push(@heard[number].transfer)
+    if @next.get(number) is some(next) and not @is_included(next) { numbers.push(next) }
+  }
+
+  batch.sort_by(transfer => transfer.number)
+  batch
 }
 
 // Only walks back to where the two branches meet. The tree has to have the history of both.
@@ -31,21 +53,25 @@ fn Pool.move_to(edit self, tree: Tree, tip: CheckpointId) {
   var leaving = replace(edit @tip, tip), joining = tip
   while leaving != joining {
     if leaving.height > joining.height {
-      for transfer in tree.checkpoints[leaving].batch { @recount(transfer, -1) }
+      for transfer in tree.checkpoints[leaving].batch { @recount(transfer.number, -1) }
       leaving = tree.checkpoints[leaving].parent
     } else {
-      for transfer in tree.checkpoints[joining].batch { @recount(transfer, 1) }
+      for transfer in tree.checkpoints[joining].batch { @recount(transfer.number, 1) }
       joining = tree.checkpoints[joining].parent
     }
   }
 }
 
-fn Pool.recount(edit self, transfer: Transfer, change: Int) {
-  edit count = @included.get_or_insert(transfer.number, 0)
-  count += change
-  if count == 0 and @heard.has(transfer.number) {
-    @waiting[transfer.number] = transfer
-  } else {
-    @waiting.swap_remove(transfer.number)
-  }
+fn Pool.recount(edit self, number: Int, change: Int) {
+  @included.get_or_insert(number, 0) += change
+  @refresh(number)
+  if @next.get(number) is some(next) { @refresh(next) }
 }
+
+fn Pool.refresh(edit self, number: Int) {
+  lodging = @heard.get(number) else return
+  has_to_wait = lodging.previous is some(previous) and not @is_included(previous)
+  if has_to_wait or @is_included(number) { @ready.swap_remove(number) } else { @ready.add(number) }
+}
+
+fn Pool.is_included(self, number: Int) -> Bool { (@included.get(number) else 0) > 0 }

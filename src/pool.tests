@@ -10,19 +10,20 @@ test "a batch is in order, and leaves out what's final or on its branch already"
   tree = tree_of([first, second, third])
   var pool = Pool()
   expect pool.next_batch(tree, first.id).is_empty()
-  for transfer in sales.reversed() + sales { pool.add(transfer) }
+  for transfer in sales.reversed() + sales { pool.add(Lodging { transfer }) }
   expect pool.next_batch(tree, third.id) == [sales[1], sales[4]]
   expect pool.next_batch(tree, second.id) == [sales[1], sales[2], sales[4]]
 }
 
 test "a batch is in the order of its lines, whatever order they were heard in" (numbers: List<u8>) {
   var pool = Pool()
-  for number in numbers { pool.add(sale(number, "ada", "bo")) }
+  for number in numbers { pool.add(Lodging { transfer: sale(number, "ada", "bo") }) }
   expect pool.next_batch(Tree(), genesis).map(transfer => transfer.number)
     == Set.of(numbers.map(number => Int(number))).keys().sorted()
 }
 
-test "however an office changes branches, a batch has just what its history lacks" (seed: Int) {
+test "on any branch, a batch has just what its history lacks, and needn't wait" (seed: Int) {
+  queues = each(8, 3, 1)  // The sales are dealt out to this many offices. With 8, none has to wait.
   var rng = random.new(seed), tree = Tree(), pool = Pool(), heard = List<Transfer>()
   var ids: List<CheckpointId> = [genesis]
   sales = List.filled_by(8, number => sale(number, "ada", "bo"))
@@ -33,11 +34,16 @@ test "however an office changes branches, a batch has just what its history lack
 
     news = sales[rng.below(sales.size)]
     heard.push(news)
-    pool.add(news)
+    pool.add(Lodging { transfer: news, previous: sales.get(news.number - queues)?.number })
 
     tip = ids[rng.below(ids.size)]
     history = tree.transfers_between(genesis, tip)
-    expect pool.next_batch(tree, tip)
-      == sales.filter(each => heard.has(each) and not history.has(each))
+    var batch = List<Transfer>()
+    for at, transfer in sales {
+      may_go = at < queues or (history + batch).has(sales[at - queues])
+      if may_go and heard.has(transfer) and not history.has(transfer) { batch.push(transfer) }
+    }
+
+    expect pool.next_batch(tree, tip) == batch
   }
 }

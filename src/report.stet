@@ -94,7 +94,8 @@ fn owner_text(title: Title) -> Text {
 fn unapplied_lines(scenario: Scenario, titles: Titles) -> Text {
   var lines = ""
   for step in scenario.steps {
-    :lodge(_, transfer) = step else continue
+    :lodge(_, lodging) = step else continue
+    transfer = lodging.transfer
     status = match titles.outcomes.get(transfer.number) {
       some(:applied) => continue
       some(:refused) if transfer.is_award() => "refused, as {transfer.buyer} wasn't a claimant"

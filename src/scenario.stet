@@ -2,10 +2,11 @@
 // format.
 import ./network { Percent, Side }
 import ./offices { Office, OfficeId, Quorum, Roster }
+import ./pool { Lodging }
 import ./titles { Title, Transfer }
 
 pub type Step =
-  | lodge(office: OfficeId, transfer: Transfer)
+  | lodge(office: OfficeId, lodging: Lodging)
   | partition(List<Side>)  // An honest office is on one side, and a colluder on any number.
   | loss(Percent)
   | rounds(Int)
@@ -17,6 +18,7 @@ pub type Scenario {
   pub readonly owners: Map<Text, Title> = Map(),
   pub readonly steps: List<Step> = [],
   has_quorum_line: Bool = false,
+  last_lodged: Map<(OfficeId, Text), Int> = Map(),  // By office and parcel.
 }
 
 pub type ScenarioError = at_line(number: Int, message: Text) | no_honest_office
@@ -110,7 +112,7 @@ fn read_quorum(share: Str) -> Quorum {
 }
 
 // A transfer is numbered by its line.
-fn Scenario.read_step(self, words: [Str], number: Int) -> Step {
+fn Scenario.read_step(edit self, words: [Str], number: Int) -> Step {
   match words {
     ["transfer", parcel, "from", seller, "to", buyer, "at", name] =>
       @read_lodging(name, Transfer { number, parcel, seller, buyer })
@@ -125,11 +127,14 @@ fn Scenario.read_step(self, words: [Str], number: Int) -> Step {
   }
 }
 
-fn Scenario.read_lodging(self, name: Str, take transfer: Transfer) -> Step {
+fn Scenario.read_lodging(edit self, name: Str, take transfer: Transfer) -> Step {
   office = @find_office(name)
   if @colluders.has(office) { fail mistake("{name} is a colluder, and takes no transfers") }
   if not @owners.has(transfer.parcel) { fail mistake("there's no parcel named {transfer.parcel}") }
-  :lodge(office, transfer)
+  queue = (office, transfer.parcel)
+  previous = @last_lodged.get(queue)
+  @last_lodged[queue] = transfer.number
+  :lodge(office, Lodging { transfer, previous })
 }
 
 fn Scenario.read_sides(self, words: [Str]) -> List<Side> {

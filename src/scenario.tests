@@ -17,14 +17,16 @@ test "every kind of line is read, and comments are skipped" {
   )
   expect scenario.roster.total == 6 and scenario.honest_offices() == [0, 2]
   expect scenario.owners["lot#4"] == :owned("ada")
+  sale = Transfer { number: 7, parcel: "lot#4", seller: "ada", buyer: "bo" }
+  award = Transfer { number: 13, parcel: "lot#4", seller: "", buyer: "cy" }
   expect scenario.steps == [
-    :lodge(2, Transfer { number: 7, parcel: "lot#4", seller: "ada", buyer: "bo" }),
+    :lodge(2, Lodging { transfer: sale }),
     :partition([[0, 1], [1, 2]]),
     :partition([[2, 0]]),
     :loss(15),
     :rounds(2),
     :partition([[0, 1, 2]]),
-    :lodge(0, Transfer { number: 13, parcel: "lot#4", seller: "", buyer: "cy" }),
+    :lodge(0, Lodging { transfer: award }),
     :inquiry(14),
   ]
 }

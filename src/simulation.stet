@@ -122,7 +122,8 @@ pub fn play(scenario: Scenario, seed: Int, after_round: fn(Simulation)) -> Simul
     invariant simulation.is_of(scenario)
 
     match step {
-      :lodge(office, transfer) => simulation.network.send(office, :transfer(transfer))
+      :lodge(office, lodging) =>
+        simulation.network.send(office, :transfer(lodging.since(simulation.opening)))
       :inquiry(line) => simulation.inquire(line, scenario.steps[..at])
       :loss(percent) => simulation.network.set_loss(percent)
       :partition(sides) => {
@@ -298,8 +299,8 @@ fn Simulation.expel(edit self, accused: [OfficeId], earlier: [Step]) {
 
   @opening = @settled_titles()
   undecided = earlier.filter_map(step => {
-    :lodge(_, transfer) = step else return none
-    if @opening.outcomes.has(transfer.number) { none } else { transfer }
+    :lodge(_, lodging) = step else return none
+    if @opening.outcomes.has(lodging.transfer.number) { none } else { lodging.since(@opening) }
   })
 
   @roster = @roster.without(accused, since: @round)

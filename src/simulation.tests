@@ -128,8 +128,8 @@ test "with under a third colluding, a healed network decides every transfer once
   ending = ending_of(start + "\nheal\nloss 0\nrounds 2", seed)
   if 3 * ending.colluding_weight() >= ending.scenario.roster.total { return }
 
-  lodged = ending.scenario.steps.filter_map(step => if step is :lodge(_, sale) {
-    sale.number
+  lodged = ending.scenario.steps.filter_map(step => if step is :lodge(_, lodging) {
+    lodging.transfer.number
   } else {
     none
   })
@@ -193,7 +193,9 @@ test "the random inquiries reach repeated conflicts, disputes and awards that ta
     if inquiries.count(inquiry => inquiry.findings.conflict is not none) > 1 { repeats += 1 }
     if inquiries.any(inquiry => not inquiry.disputes.is_empty()) { disputes += 1 }
     awards += ending.scenario.steps.count(step => {
-      step is :lodge(_, lodged) and lodged.is_award() and outcomes.get(lodged.number) == :applied
+      step is :lodge(_, lodged)
+        and lodged.transfer.is_award()
+        and outcomes.get(lodged.transfer.number) == :applied
     })
   }
 

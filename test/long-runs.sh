@@ -46,6 +46,18 @@ heal
 rounds 2
 END
 
+play 'sales wait for one that is held back' 0 '^  mill  p40000$' <<END
+$three
+partition a | b c
+transfer mill from ada to p0 at a
+heal
+$(seq 40000 | awk '{ print "transfer mill from p" $1 - 1 " to p" $1 " at a" }')
+partition a | b c
+rounds 50000
+heal
+rounds 2
+END
+
 play 'an office catches up, and loses messages' 0 'at a, b, c \(checkpoint 50101:' <<END
 $three
 partition a b | c
