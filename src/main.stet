@@ -38,6 +38,16 @@ fn main() -> u8 {
         and every held in run.inquiries { not (held.has_conflict() and held.has_no_collision()) })
   }
 
+  // A run only exits with 0 or 1 if it has printed its report, and all that it printed was written.
+  claim after simulation.play(_, _, _) returned _ { report.render returned _ }
+  claim after report.render(_, _, _) returned whole {
+    Console.print(whole.trim_suffix("\n")) called
+  }
+
+  claim if result <= 1 {
+    after Console.print(_) returned _ { Stdout.flush returned :done }
+  }
+
   // The audit that's put into words is that run's, and accuses none of the scenario's honest
   // offices.
   claim before report.render(shown_plan, _, shown) {
