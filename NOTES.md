@@ -29,6 +29,7 @@
     two-thirds unless the scenario sets it, so `quorum 2/3` gives the same answer as a blank line.
 12. In every history, transfers of one parcel that were lodged at one office are decided in the order
     of their lines, whatever the loss or partition.
+13. A run that exits with 0 or 1 has written its whole report.
 
 ## Other rules
 - Weights are whole numbers from 1, and their total fits in 63 bits.

@@ -37,7 +37,9 @@ report, or on that line of a trace, starts the same way.
 examples/ also has a double sale, and a partition that honest offices come through. With no file,
 the scenario is read from standard input. `--trace` shows each round, and `--seed N` changes which
 messages are lost and the order of the rest. The exit code is 0 if no final checkpoints conflict, 1
-if any inquiry or the closing audit finds that some do, and 2 for bad input.
+if any inquiry or the closing audit finds that some do, and 2 for bad input. If the report or the
+trace can't be written, it says so on standard error and exits with 101. A closed pipe ends it
+quietly, with 141.
 
 ## Scenarios
 Offices, colluders, parcels and the quorum come first, in any order, and the other lines then happen
@@ -169,8 +171,9 @@ that the report prints the right titles and disputes.
   and the higher isn't built on the lower, the accused hold at least a third of the weight then in
   force (src/safety.stet). That's so even if no single office saw either become final.
 - **A conflict is found exactly when those records have one.** Of several, it's the lowest, going by
-  the higher of its two checkpoints. The exit code is 1 if any audit finds one, and otherwise 0
-  (src/main.stet). This rule assumes that no two checkpoints have the same SHA-256 hash.
+  the higher of its two checkpoints. The exit code is 1 if any audit finds one, and otherwise 0,
+  unless output was lost (src/main.stet). This rule assumes that no two checkpoints have the same
+  SHA-256 hash.
 
 **An inquiry** (src/simulation.stet, src/settlement.stet):
 - **Just the accused lose their weight,** and they can't vote again. If nobody is accused, the
@@ -195,6 +198,9 @@ that the report prints the right titles and disputes.
   by the owner or an award of a disputed parcel to a claimant (src/titles.stet).
 - **It only votes from the highest justified checkpoint that extends its history,** for a descendant
   at the round's height.
+
+**The command** (src/main.stet):
+- **A run that exits with 0 or 1 has written its whole report,** and any trace that it printed.
 
 Signatures are simulated. The compiler checks that only an office's key can make its votes, that a
 key can't be copied, and that only src/simulation.stet issues keys. For a colluder, that's all that

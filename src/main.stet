@@ -25,14 +25,17 @@ fn read_scenario(file: cli.File?) -> Scenario {
   scenario.parse(text) catch e { fail BadInput { message: e.text() } }
 }
 
-// Exits with 1 if finality ever conflicted, and with 2 if the scenario or an option is wrong.
+// Exits with 1 if finality ever conflicted, with 2 if the scenario or an option is wrong, and with
+// 101 if any output was lost.
 fn main() -> u8 {
   // The exit code says whether finality conflicts in the one run that was played, at an inquiry or
-  // at the end.
+  // at the end, unless its output was lost.
   claim simulation.play.calls.size <= 1
   claim if result == 1 { simulation.play returned _ }
+  claim if result == 101 { Stdout.flush returned :failed(_) }
   claim every simulation.play(_, _, _) returned run {
-    (result == 1 and (run.has_conflict() or any held in run.inquiries { held.has_conflict() }))
+    result == 101
+      or (result == 1 and (run.has_conflict() or any held in run.inquiries { held.has_conflict() }))
       or (result == 0
         and not (run.has_conflict() and run.has_no_collision())
         and every held in run.inquiries { not (held.has_conflict() and held.has_no_collision()) })
@@ -75,6 +78,12 @@ fn main() -> u8 {
 
   findings = played.audit()
   Console.print(report.render(plan, played, findings).trim_suffix("\n"))
+
+  // The runtime only reports lost output if main returns 0. A flush also fails for an earlier loss.
+  if Stdout.flush() is :failed(_) {
+    return io.report(101, "The program couldn't write its standard output.")
+  }
+
   had_conflict = played.inquiries.any(inquiry => inquiry.findings.conflict is not none)
   if had_conflict or findings.conflict is not none { 1 } else { 0 }
 }
