@@ -95,9 +95,110 @@ test "only the first award to a claimant takes effect" with scenarios {
       mill     fay
       orchard  eve
       - mill awarded to ada (line 14): refused, as ada wasn't a claimant
-      - mill awarded to bo (line 16): refused, as bo wasn't a claimant
-      - orchard awarded to eve (line 18): refused, as eve wasn't a claimant
+      - mill awarded to bo (line 16): refused, as mill wasn't disputed
+      - orchard awarded to eve (line 18): refused, as orchard wasn't disputed
       - mill awarded to cy (line 20): not final here
+
+    No final checkpoints conflict.
+
+    No office is accused.
+
+    """
+  with_tool(() => {
+    expect run_command("", input) == CommandResult { exit_code: 1, stdout }
+  })
+}
+
+test "an award from before a dispute doesn't end it" with scenarios {
+  input = """
+    office a 1
+    office b 1
+    colluder x 1
+    parcel mill ada
+    partition a x | b x
+    transfer mill from ada to bo at a
+    transfer mill from ada to cy at b
+    rounds 2
+    award mill to bo at a
+    inquiry
+    heal
+    award mill to cy at a
+    rounds 2
+    """
+  stdout = """
+    Inquiry at line 10
+    CONFLICT: 1:6172446c and 1:e209df1f are both final, on different branches.
+    Evidence
+      x (weight 1) voted twice at height 1
+        0:00000000 -> 1:6172446c
+        0:00000000 -> 1:e209df1f
+    The accused hold 1 of the total weight of 3.
+    Expelled: x. The total weight is now 2.
+    Disputed: mill (bo, cy)
+
+    Final titles at a, b (checkpoint 3:69ad12e1)
+      mill  cy
+      - mill awarded to bo (line 9): refused, as it came before the dispute
+
+    No final checkpoints conflict.
+
+    No office is accused.
+
+    """
+  with_tool(() => {
+    expect run_command("", input) == CommandResult { exit_code: 1, stdout }
+  })
+}
+
+test "an inquiry that leaves a disputed parcel as it was opens no new dispute" with scenarios {
+  input = """
+    office a 1
+    office b 1
+    colluder x 9
+    colluder y 1
+    parcel mill ada
+    partition a x | b x
+    transfer mill from ada to bo at a
+    transfer mill from ada to cy at b
+    rounds 2
+    award mill to ada at a
+    inquiry
+    partition a y | b y
+    rounds 2
+    award mill to ada at a
+    award mill to cy at a
+    inquiry
+    heal
+    award mill to bo at b
+    transfer mill from cy to dev at a
+    rounds 2
+    """
+  stdout = """
+    Inquiry at line 11
+    CONFLICT: 1:b5660ec5 and 1:f5aaebbc are both final, on different branches.
+    Evidence
+      x (weight 9) voted twice at height 1
+        0:00000000 -> 1:b5660ec5
+        0:00000000 -> 1:f5aaebbc
+    The accused hold 9 of the total weight of 12.
+    Expelled: x. The total weight is now 3.
+    Disputed: mill (bo, cy)
+
+    Inquiry at line 16
+    CONFLICT: 3:0aed0392 and 3:9d1e0568 are both final, on different branches.
+    Evidence
+      y (weight 1) voted twice at height 3
+        2:00000000 -> 3:0aed0392
+        2:00000000 -> 3:9d1e0568
+    The accused hold 1 of the total weight of 3.
+    Expelled: y. The total weight is now 2.
+    Disputed: mill (bo, cy)
+
+    Final titles at a, b (checkpoint 5:35aadd8c)
+      mill  dev
+      - mill awarded to ada (line 10): refused, as it came before the dispute
+      - mill awarded to ada (line 14): refused, as ada wasn't a claimant
+      - mill awarded to bo (line 18): refused, as mill wasn't disputed
 
     No final checkpoints conflict.
 

@@ -190,7 +190,7 @@ test "an award that hasn't taken effect is listed with the reason" with scenario
   with_tool(() => {
     expect run_command("", input).stdout.lines()[1..4] == [
       "  mill  ada",
-      "  - mill awarded to bo (line 3): refused, as bo wasn't a claimant",
+      "  - mill awarded to bo (line 3): refused, as mill wasn't disputed",
       "  - mill awarded to cy (line 5): not final here",
     ]
   })
