@@ -9,6 +9,7 @@ import ./helpers {
 import ./model { Book }
 import ./offices { OfficeId, Quorum, Weight, two_thirds }
 import ./record { Record }
+import ./titles { Transfer }
 import ./votes { Vote }
 
 const partition: [u8] = embed "../examples/partition.txt"
@@ -278,6 +279,12 @@ fn model_line(vote: Vote) -> Text {
   "    {model_label(vote.link.source)} -> {model_label(vote.link.target)}\n"
 }
 
+fn model_reason(book: Book, award: Transfer) -> Text {
+  if book.objections.has((award.number, :undisputed)) { return "{award.parcel} wasn't disputed" }
+  if book.objections.has((award.number, :early)) { return "it came before the dispute" }
+  "{award.buyer} wasn't a claimant"
+}
+
 // The random scenarios' parcels have names of one length, so they need no padding.
 fn model_title_lines(plan: Scenario, book: Book) -> List<Text> {
   var lines = book.holders.map((parcel, holders) => {
@@ -293,7 +300,7 @@ fn model_title_lines(plan: Scenario, book: Book) -> List<Text> {
     lodged = lodging.transfer
     if book.done.has(lodged) { continue }
     (what, why) = if lodged.seller == "" {
-      ("awarded to {lodged.buyer}", "{lodged.buyer} wasn't a claimant")
+      ("awarded to {lodged.buyer}", model_reason(book, lodged))
     } else {
       ("from {lodged.seller} to {lodged.buyer}", "{lodged.seller} wasn't the owner")
     }
@@ -390,7 +397,7 @@ fn expect_inquiry(section: Str, earlier: [Str], seed: Int, edit term: Term) {
   }
 
   endings = term.book.after_each_final_history(world)
-  settled = term.book.settled(endings)
+  settled = term.book.settled(endings, line: earlier.size + 1)
   expect_no_sale_lost_or_invented(term.book, endings, settled)
   term.book = settled
   term.root.height = plan.steps.sum(step => if step is :rounds(count) { count } else { 0 })
@@ -471,4 +478,32 @@ test "the command prints what the model does, under any quorum" (seed: Int) with
 // simulation.tests shows that these quorums prevent some conflicts, and not others.
 test "the command prints what the model does, for quorums that are known to vary" with scenarios {
   with_tool(() => for seed in 0..100 { expect_model_reports_under_quorum(seed) })
+}
+
+// This goes by the disputes that the inquiries list, and not by the model.
+test "an award only ends a dispute that the court could see, and no refusal belies an inquiry" (
+  seed: Int,
+) {
+  plan = scenario.parse(inquiry_scenario(seed) + "\nheal\nloss 0\nrounds 2")
+  played = simulation.play(plan, seed, _ => {})
+  printed = report.render(plan, played, played.audit())
+  expulsions = played.inquiries.filter(held => not held.findings.accusations.is_empty())
+  for step in plan.steps {
+    :lodge(_, lodging) = step else continue
+    award = lodging.transfer
+    if not award.is_award() { continue }
+    listed = expulsions.last_where(held => held.line < award.number)?.disputes else []
+    seen = listed.filter(dispute => dispute.parcel == award.parcel)
+    is_for_claimant = seen.any(dispute => dispute.claimants.has(award.buyer))
+    label = "(line {award.number}): "
+    if not printed.contains(label) { expect is_for_claimant }
+    if printed.contains("{label}refused, as {award.buyer} wasn't a claimant") {
+      expect not seen.is_empty() and not is_for_claimant
+    }
+
+    if printed.contains("{label}refused, as it came before the dispute") {
+      later = expulsions.filter(held => held.line > award.number).flat_map(held => held.disputes)
+      expect later.any(dispute => dispute.parcel == award.parcel)
+    }
+  }
 }

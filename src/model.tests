@@ -55,11 +55,24 @@ pub fn history(world: World, id: CheckpointId) -> List<Transfer> {
   history(world, checkpoint.parent) + checkpoint.batch
 }
 
+pub type Objection = undisputed | early | outsider
+
 // A parcel with one holder is owned, and one with several is disputed.
 pub data Book {
   holders: Map<Text, List<Text>>,
   done: List<Transfer> = [],
   decided: Set<Int> = Set(),
+  opened: Map<Text, Int> = Map(),  // The line that opened each parcel's latest dispute.
+  objections: Set<(Int, Objection)> = Set(),  // All that held against each award, in any history.
+}
+
+fn Book.objections_to(self, award: Transfer) -> List<Objection> {
+  holders = @holders[award.parcel]
+  Objection.all.filter(objection => match objection {
+    :undisputed => holders.size == 1
+    :early => @opened.get(award.parcel) is some(line) and award.number < line
+    :outsider => holders.size == 1 or not holders.has(award.buyer)
+  })
 }
 
 pub fn Book.after(self, transfers: [Transfer]) -> Book {
@@ -67,9 +80,10 @@ pub fn Book.after(self, transfers: [Transfer]) -> Book {
   for transfer in transfers {
     if book.decided.has(transfer.number) { panic("a transfer came up to be decided again") }
     book.decided.add(transfer.number)
-    holders = book.holders[transfer.parcel]
-    is_good_award = transfer.seller == "" and holders.size > 1 and holders.has(transfer.buyer)
-    if is_good_award or holders == [transfer.seller] {
+    objections = if transfer.seller == "" { book.objections_to(transfer) } else { [] }
+    for objection in objections { book.objections.add((transfer.number, objection)) }
+    is_good_award = transfer.seller == "" and objections.is_empty()
+    if is_good_award or book.holders[transfer.parcel] == [transfer.seller] {
       book.holders[transfer.parcel] = [transfer.buyer]
       book.done.push(transfer)
     }
@@ -82,7 +96,7 @@ pub fn Book.after_each_final_history(self, world: World) -> List<Book> {
   final_ids(world).map(id => @after(history(world, id)))
 }
 
-pub fn Book.settled(self, endings: [Book]) -> Book {
+pub fn Book.settled(self, endings: [Book], line: Int) -> Book {
   var book = self
   for parcel, _ in @holders {
     lists = endings.map(ending => ending.done[@done.size..].filter(each => each.parcel == parcel))
@@ -91,10 +105,12 @@ pub fn Book.settled(self, endings: [Book]) -> Book {
       .filter(list => not starts.has(list))
       .filter_map(list => list.last().map(each => "{each.buyer}"))
     if not buyers.is_empty() { book.holders[parcel] = Set.of(buyers).keys().sorted() }
+    if Set.of(buyers).size > 1 { book.opened[parcel] = line }
   }
 
   for ending in endings {
     book.decided.add_all(ending.decided)
+    book.objections.add_all(ending.objections)
     for transfer in ending.done { book.done.push_unique(transfer) }
   }
 
