@@ -24,12 +24,14 @@
 8. An inquiry loses no final sale and invents none: the buyer is the owner or a claimant afterwards,
    or sold the parcel on in a final batch.
 9. All honest offices leave an expulsion with the same titles.
-10. A disputed parcel gets an owner only through a final award to one of its claimants.
+10. A disputed parcel gets an owner only through a final award to one of its claimants. An award
+    never ends a dispute that opened after it was lodged.
 11. A run has one quorum, at every office and in every audit, before and after an expulsion. It's
     two-thirds unless the scenario sets it, so `quorum 2/3` gives the same answer as a blank line.
 12. In every history, transfers of one parcel that were lodged at one office are decided in the order
     of their lines, whatever the loss or partition.
 13. A run that exits with 0 or 1 has written its whole report.
+14. Every reason for a refusal is true.
 
 ## Other rules
 - Weights are whole numbers from 1, and their total fits in 63 bits.
@@ -53,6 +55,8 @@
   tie.
 - A batch has its transfers in the order of their lines. One whose seller isn't the owner at that
   point is refused for good.
+- Reasons from several histories are only merged by an expulsion. Until then, each office's section
+  of the report gives the reason from its own history.
 - A transfer on a branch that's given up goes into a later batch.
 - Names are compared byte for byte, so two spellings of José are different people.
 - Sellers don't sign transfers. The office that takes one is trusted to have checked who lodged it.

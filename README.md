@@ -57,7 +57,7 @@ in order. A name is one word, and a word that starts with `#` begins a comment.
 | `loss PERCENT` | From now on, each copy of a message has this chance of being lost, and is tried again each round. |
 | `rounds COUNT` | Runs that many rounds. In round N, offices propose and vote for a checkpoint at height N. |
 | `inquiry` | Audits the honest offices' combined records, whatever the partition or loss. If anyone is accused, it expels them and settles the titles. |
-| `award PARCEL to NAME at OFFICE` | Lodges a court's ruling. It's a transfer that takes effect exactly when the parcel is then disputed and NAME is a claimant. |
+| `award PARCEL to NAME at OFFICE` | Lodges a court's ruling. It's a transfer that takes effect exactly when the parcel is then disputed, this line follows the inquiry that opened the dispute, and NAME is a claimant. |
 
 Transfers of one parcel that are lodged at one office, awards included, are decided in the order of
 their lines. A proposer leaves one out of its batch until each earlier one is in that batch, is in
@@ -92,16 +92,21 @@ An inquiry that accuses nobody changes nothing. Otherwise, with or without a con
    the rounds so far and whose hash is all zeros. Round numbers, turns, the partition and the loss
    carry on. Later audits cover only what follows.
 
+A later inquiry opens a new dispute only if its histories moved the parcel and left several
+claimants. A refused award gives the first of these reasons that held when it was decided, in any
+history that decided it:
+- `refused, as mill wasn't disputed`
+- `refused, as it came before the dispute`
+- `refused, as cy wasn't a claimant`
+
 Three rules bend for this, and no further:
 - An office never takes back its history, except that an expulsion replaces it.
 - Titles come only from final batches, but after an expulsion those may be of several histories.
 - Only its owner can sell a parcel, but an award of a disputed one needs no seller.
 
-There are two limits:
+There's a limit:
 - A sale that's lodged twice is two transfers. If Ada's sale to Bo is lodged on both sides of a
   conflict, and Bo sells on to Cy on one, Bo is still a claimant beside Cy.
-- An award that's still undecided at an inquiry is handed on like any transfer, so it can end a
-  dispute that the court never saw.
 
 examples/award.txt goes from a double sale to an award:
 
@@ -156,7 +161,7 @@ They don't rule out a crash, or running out of memory.
 
 **The proofs about titles begin at the batches, and stop short of the report.** It's only tested that
 a run starts with the scenario's owners, that batches hold just the transfers that were lodged, and
-that the report prints the right titles and disputes.
+that the report prints the right titles, disputes and reasons.
 
 **The quorum** (src/simulation.stet, src/tally.stet):
 - **A run has one quorum,** the scenario's, at every office and in every audit. A link meets it
@@ -184,7 +189,9 @@ that the report prints the right titles and disputes.
 - **It loses no final sale and invents none.** Whoever got a parcel in one of those histories is its
   owner or a claimant afterwards, or sold it on in one. If a title changes, its new owner, or each
   claimant, owned the parcel at the end of one of them.
-- **A dispute only changes if one of those histories has an award to a claimant.**
+- **A dispute only changes if one of those histories has an award to a claimant,** whose line follows
+  the inquiry that opened it.
+- **A transfer that they only refused keeps the first of the reasons that they gave.**
 - **All honest offices leave an expulsion with the same titles,** and at the same checkpoint.
 
 **An honest office** (src/node.stet):
@@ -195,7 +202,8 @@ that the report prints the right titles and disputes.
   replaces it, apart from an expulsion, is only tested.
 - **Its titles come from that history alone,** by applying each transfer, in order, to the starting
   titles. A transfer takes effect exactly when it hasn't been decided before, and is either a sale
-  by the owner or an award of a disputed parcel to a claimant (src/titles.stet).
+  by the owner or an award that follows the parcel's dispute and is to a claimant. Otherwise it's
+  refused for the first reason that's true (src/titles.stet).
 - **It only votes from the highest justified checkpoint that extends its history,** for a descendant
   at the round's height.
 

@@ -62,7 +62,7 @@ pub data Book {
   holders: Map<Text, List<Text>>,
   done: List<Transfer> = [],
   decided: Set<Int> = Set(),
-  opened: Map<Text, Int> = Map(),  // The line that opened each parcel's latest dispute.
+  opened: Map<Text, Int> = Map(),             // The line that opened each parcel's latest dispute.
   objections: Set<(Int, Objection)> = Set(),  // All that held against each award, in any history.
 }
 

@@ -6,7 +6,7 @@ import ./evidence { Accusation }
 import ./offices { OfficeId, Roster }
 import ./scenario { Scenario }
 import ./simulation { Inquiry, Simulation }
-import ./titles { Title, Titles, Transfer }
+import ./titles { Refusal, Title, Titles, Transfer }
 import ./votes { Vote }
 
 pub fn render(scenario: Scenario, simulation: Simulation, audit: Audit) -> Text {
@@ -86,7 +86,7 @@ fn owner_lines(titles: Titles) -> Text {
 fn owner_text(title: Title) -> Text {
   match title {
     :owned(owner) => owner
-    :disputed(claimants) => "(disputed: {claimants.join(", ")})"
+    :disputed(claimants, _) => "(disputed: {claimants.join(", ")})"
   }
 }
 
@@ -98,8 +98,7 @@ fn unapplied_lines(scenario: Scenario, titles: Titles) -> Text {
     transfer = lodging.transfer
     status = match titles.outcomes.get(transfer.number) {
       some(:applied) => continue
-      some(:refused) if transfer.is_award() => "refused, as {transfer.buyer} wasn't a claimant"
-      some(:refused) => "refused, as {transfer.seller} wasn't the owner"
+      some(:refused(reason)) => "refused, as {reason_text(reason, transfer)}"
       none => "not final here"
     }
 
@@ -107,6 +106,15 @@ fn unapplied_lines(scenario: Scenario, titles: Titles) -> Text {
   }
 
   lines
+}
+
+fn reason_text(reason: Refusal, transfer: Transfer) -> Text {
+  match reason {
+    :not_owner => "{transfer.seller} wasn't the owner"
+    :not_disputed => "{transfer.parcel} wasn't disputed"
+    :too_early => "it came before the dispute"
+    :not_claimant => "{transfer.buyer} wasn't a claimant"
+  }
 }
 
 fn describe(transfer: Transfer) -> Text {

@@ -5,8 +5,9 @@ import ./titles {
   Outcome, Title, Titles, Transfer, deeds_after, has_award, is_holder, outcome_after,
 }
 
-pub fn settle(opening: Titles, histories: [List<Transfer>]) -> Titles {
-  claim is_settlement(result, opening, histories)
+// `line` is that of the inquiry, which any dispute that it opens dates from.
+pub fn settle(opening: Titles, histories: [List<Transfer>], line: Int) -> Titles {
+  claim is_settlement(result, opening, histories, line)
 
   claim every parcel: Text {
     loses_no_sale(result.owners.get(parcel), opening, histories, parcel)
@@ -21,22 +22,27 @@ pub fn settle(opening: Titles, histories: [List<Transfer>]) -> Titles {
     }
   }
 
-  // A dispute only changes by an award to one of its claimants.
+  // A dispute only changes by a later award to one of its claimants.
   claim every parcel, title in opening.owners {
-    if title is :disputed(names) and result.owners.get(parcel) != title {
-      any history in histories { has_award(history, parcel, names) }
+    if title is :disputed(names, since) and result.owners.get(parcel) != title {
+      any history in histories { has_award(history, parcel, names, since) }
     }
   }
 
   Titles {
-    owners: settle_owners(opening, histories),
+    owners: settle_owners(opening, histories, line),
     outcomes: settle_outcomes(opening, histories),
   }
 }
 
-pub spec fn is_settlement(settled: Titles, opening: Titles, histories: [List<Transfer>]) -> Bool {
+pub spec fn is_settlement(
+  settled: Titles,
+  opening: Titles,
+  histories: [List<Transfer>],
+  line: Int,
+) -> Bool {
   (every parcel: Text {
-    is_settled(settled.owners.get(parcel), opening, histories, parcel)
+    is_settled(settled.owners.get(parcel), opening, histories, parcel, line)
   })
     and (every number: Int {
       is_merged(settled.outcomes.get(number), opening, histories, number)
@@ -49,20 +55,21 @@ spec fn is_settled(
   opening: Titles,
   histories: [List<Transfer>],
   parcel: Text,
+  line: Int,
 ) -> Bool {
   if every history in histories { deeds_after(opening, history, parcel).is_empty() } {
     return title == opening.owners.get(parcel)
   }
 
-  is_well_formed(title) and every person: Text {
+  is_well_formed(title, line) and every person: Text {
     is_holder(title, person) == is_claimant(opening, histories, parcel, person)
   }
 }
 
-// A dispute has several claimants, in byte order.
-spec fn is_well_formed(title: Title?) -> Bool {
-  if title is some(:disputed(names)) {
-    names.size > 1 and every at in 1..names.size { names[at - 1] < names[at] }
+// A new dispute dates from the inquiry's line, and has several claimants, in byte order.
+spec fn is_well_formed(title: Title?, line: Int) -> Bool {
+  if title is some(:disputed(names, since)) {
+    since == line and names.size > 1 and every at in 1..names.size { names[at - 1] < names[at] }
   } else {
     true
   }
@@ -109,6 +116,7 @@ pub spec fn is_sold_on(deeds: [Transfer], deed: Transfer) -> Bool {
 }
 
 // A transfer is done if it took effect anywhere, and is undecided only if it is everywhere.
+// Otherwise it's refused, for the first of the reasons that the histories give.
 spec fn is_merged(
   outcome: Outcome?,
   opening: Titles,
@@ -120,10 +128,18 @@ spec fn is_merged(
       == (any history in histories { outcome_after(opening, history, number) == :applied })
     and (outcome is none)
       == (every history in histories { outcome_after(opening, history, number) is none })
+    and (outcome is none
+      or any history in histories { outcome_after(opening, history, number) == outcome })
+    and every history in histories {
+      not outranks(outcome_after(opening, history, number), outcome)
+    }
 }
 
-fn settle_owners(opening: Titles, histories: [List<Transfer>]) -> Map<Text, Title> {
-  claim every parcel: Text { is_settled(result.get(parcel), opening, histories, parcel) }
+fn settle_owners(opening: Titles, histories: [List<Transfer>], line: Int) -> Map<Text, Title> {
+  claim every parcel: Text {
+    is_settled(result.get(parcel), opening, histories, parcel, line)
+  }
+
   claim every parcel: Text {
     loses_no_sale(result.get(parcel), opening, histories, parcel)
   }
@@ -131,14 +147,14 @@ fn settle_owners(opening: Titles, histories: [List<Transfer>]) -> Map<Text, Titl
   registers = histories.map(history => titles.deeds_by_parcel(opening, history))
   var owners = Map<Text, Title>()
   for parcel, title in opening.owners {
-    invariant every done, settled in owners { is_settled(settled, opening, histories, done) }
+    invariant every done, settled in owners { is_settled(settled, opening, histories, done, line) }
     invariant every done, settled in owners { loses_no_sale(settled, opening, histories, done) }
     invariant every each, _ in opening.owners { _rest.has(each) or owners.has(each) }
 
     rivals: List<List<Transfer>> = registers.map(deeds => deeds.get(parcel) else [])
     proof claimants_are_listed(rivals, opening, histories, parcel)
-    owners[parcel] = settle_title(title, rivals)
-    prove is_settled(owners.get(parcel), opening, histories, parcel)
+    owners[parcel] = settle_title(title, rivals, line)
+    prove is_settled(owners.get(parcel), opening, histories, parcel, line)
     prove loses_no_sale(owners.get(parcel), opening, histories, parcel) by {
       sales_are_kept(rivals, opening, histories, parcel)
     }
@@ -148,11 +164,11 @@ fn settle_owners(opening: Titles, histories: [List<Transfer>]) -> Map<Text, Titl
 }
 
 // `rivals` has the parcel's deeds in each history.
-fn settle_title(opening: Title, rivals: [List<Transfer>]) -> Title {
+fn settle_title(opening: Title, rivals: [List<Transfer>], line: Int) -> Title {
   claim if every deeds in rivals { deeds.is_empty() } {
     result == opening
   } else {
-    is_well_formed(result)
+    is_well_formed(result, line)
       and every person: Text { is_holder(result, person) == is_last_buyer(rivals, person) }
   }
 
@@ -161,7 +177,7 @@ fn settle_title(opening: Title, rivals: [List<Transfer>]) -> Title {
   match names {
     [] => opening
     [owner] => :owned(owner)
-    else => :disputed(names)
+    else => :disputed(names, since: line)
   }
 }
 
@@ -212,14 +228,20 @@ fn settle_outcomes(opening: Titles, histories: [List<Transfer>]) -> Map<Int, Out
 fn merge(edit outcomes: Map<Int, Outcome>, others: Map<Int, Outcome>) {
   claim every number: Int {
     outcomes.get(number)
-      == if (old outcomes).get(number) == :applied or not others.has(number) {
-        (old outcomes).get(number)
-      } else {
+      == if outranks(others.get(number), (old outcomes).get(number)) {
         others.get(number)
+      } else {
+        (old outcomes).get(number)
       }
   }
 
   for number, outcome in others {
-    if outcomes.get(number) != :applied { outcomes[number] = outcome }
+    if outranks(outcome, outcomes.get(number)) { outcomes[number] = outcome }
   }
+}
+
+fn outranks(outcome: Outcome?, other: Outcome?) -> Bool {
+  ours = outcome else return false
+  theirs = other else return true
+  ours.rank() < theirs.rank()
 }

@@ -269,7 +269,7 @@ fn Simulation.inquire(edit self, line: Int, earlier: [Step]) {
 
   claim if @inquiries.last() is some(held) and not held.findings.accusations.is_empty() {
     starts_afresh(@nodes, @round)
-      and settles(@opening, old @opening, old @roster, (old self).records())
+      and settles(@opening, old @opening, old @roster, (old self).records(), line)
   }
 
   var inquiry = Inquiry {
@@ -280,7 +280,7 @@ fn Simulation.inquire(edit self, line: Int, earlier: [Step]) {
   }
 
   if not inquiry.findings.accusations.is_empty() {
-    @expel(inquiry.findings.accusations.keys(), earlier)
+    @expel(inquiry.findings.accusations.keys(), line, earlier)
     inquiry.disputes = @opening.disputes()
   }
 
@@ -288,16 +288,16 @@ fn Simulation.inquire(edit self, line: Int, earlier: [Step]) {
 }
 
 // Settles the titles, and starts every honest office afresh from them, without the accused.
-fn Simulation.expel(edit self, accused: [OfficeId], earlier: [Step]) {
+fn Simulation.expel(edit self, accused: [OfficeId], line: Int, earlier: [Step]) {
   claim is_without(@roster, old @roster, office => accused.has(office))
   claim every office: OfficeId {
     @colluder_keys.has(office) == ((old @colluder_keys).has(office) and not accused.has(office))
   }
 
   claim @round == old @round and starts_afresh(@nodes, @round)
-  claim settles(@opening, old @opening, old @roster, (old self).records())
+  claim settles(@opening, old @opening, old @roster, (old self).records(), line)
 
-  @opening = @settled_titles()
+  @opening = @settled_titles(line)
   undecided = earlier.filter_map(step => {
     :lodge(_, lodging) = step else return none
     if @opening.outcomes.has(lodging.transfer.number) { none } else { lodging.since(@opening) }
@@ -316,24 +316,30 @@ spec fn starts_afresh(nodes: Map<OfficeId, Node>, round: Size) -> Bool {
   }
 }
 
-fn Simulation.settled_titles(self) -> Titles {
-  claim settles(result, @opening, @roster, @records())
+fn Simulation.settled_titles(self, line: Int) -> Titles {
+  claim settles(result, @opening, @roster, @records(), line)
 
   records = @nodes.map((_, node) => node.record)
   whole = combined.combine(@roster, records)
   histories = whole.final_histories()
-  settled = settlement.settle(@opening, histories)
+  settled = settlement.settle(@opening, histories, line)
   proof final_sales_are_kept(settled, @opening, whole, histories)
   settled
 }
 
 // These titles are the settlement of the histories that are final in the combined records.
-spec fn settles(settled: Titles, opening: Titles, roster: Roster, records: [Record]) -> Bool {
+spec fn settles(
+  settled: Titles,
+  opening: Titles,
+  roster: Roster,
+  records: [Record],
+  line: Int,
+) -> Bool {
   any whole: Record, histories: List<List<Transfer>> {
     combined.is_drawn_from(whole, roster, records)
       and (every part in records { combined.covers(whole, part) })
       and are_final_histories(whole, histories)
-      and is_settlement(settled, opening, histories)
+      and is_settlement(settled, opening, histories, line)
       and loses_no_final_sale(settled, opening, whole)
   }
 }

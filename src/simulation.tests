@@ -15,7 +15,7 @@ fn ending_of(text: Str, seed: Int = 1) -> Ending {
 fn Ending.owners(self) -> List<Text> {
   @simulation.nodes.map((_, node) => match node.titles(@simulation.opening).owners["mill"] {
     :owned(owner) => owner
-    :disputed(claimants) => claimants.join(" or ")
+    :disputed(claimants, _) => claimants.join(" or ")
   })
 }
 
@@ -168,7 +168,11 @@ test "an expelled office votes no more, whichever sides name it" {
 
 test "an award that's lodged just before an expulsion reaches every office, whatever the loss" {
   steps = "loss 100\naward mill to cy at south\ninquiry\nrounds 2"
-  expect ending_of(double_sale(2, 1, colluder: 3) + steps).owners() == ["cy", "bo or cy"]
+  ending = ending_of(double_sale(2, 1, colluder: 3) + steps)
+  (nodes, opening) = (ending.simulation.nodes, ending.simulation.opening)
+  expect nodes[0].titles(opening).outcomes.get(11) == :refused(:too_early)
+  expect nodes[1].titles(opening).outcomes.get(11) is none
+  expect ending.owners() == ["bo or cy", "bo or cy"]
 }
 
 test "once under a third is left colluding, a healed network decides every transfer" (seed: Int) {

@@ -1,33 +1,62 @@
 // Who owns each parcel, and how a transfer changes that.
 import json { Json }
 
-// `number` tells apart two sales of one parcel between the same people. A court's award has an
-// empty seller.
+// `number` is its line, which tells apart two sales of one parcel between the same people. A
+// court's award has an empty seller.
 pub data Transfer is Json { number: Int, parcel: Text, seller: Text, buyer: Text }
 
 pub fn Transfer.is_award(self) -> Bool { @seller == "" }
 
-pub type Title = owned(Text) | disputed(claimants: List<Text>)
+// `since` is the line of the inquiry that opened the dispute.
+pub type Title = owned(Text) | disputed(claimants: List<Text>, since: Int)
 
 // This person is the owner or a claimant.
 pub spec fn is_holder(title: Title?, person: Text) -> Bool {
   match title {
     some(:owned(owner)) => owner == person
-    some(:disputed(claimants)) => claimants.has(person)
+    some(:disputed(claimants, _)) => claimants.has(person)
     none => false
   }
 }
 
-// A sale has to be by the owner, and an award has to be of a disputed parcel to a claimant.
+// A sale has to be by the owner, and an award has to follow a dispute and be to a claimant.
 pub spec fn is_allowed(title: Title?, transfer: Transfer) -> Bool {
   if transfer.seller == "" {
-    title is some(:disputed(claimants)) and claimants.has(transfer.buyer)
+    title is some(:disputed(claimants, since))
+      and transfer.number > since
+      and claimants.has(transfer.buyer)
   } else {
     title is some(:owned(owner)) and owner == transfer.seller
   }
 }
 
-pub type Outcome = applied | refused
+// Of several reasons that are true, the one with the lowest rank is given.
+pub table Refusal | rank: Int {
+  not_owner       | 1
+  not_disputed    | 2
+  too_early       | 3
+  not_claimant    | 4
+}
+
+spec fn is_true_of(reason: Refusal, title: Title?, transfer: Transfer) -> Bool {
+  if transfer.seller != "" {
+    return reason == :not_owner and title != Title.owned(transfer.seller)
+  }
+
+  match reason {
+    :not_owner => false
+    :not_disputed => title is not some(:disputed(_, _))
+    :too_early => title is some(:disputed(_, since)) and transfer.number <= since
+    :not_claimant => not is_holder(title, transfer.buyer)
+  }
+}
+
+pub type Outcome = applied | refused(Refusal)
+
+// Where histories differ on a transfer, the outcome with the lowest rank stands.
+pub fn Outcome.rank(self) -> Int {
+  if self is :refused(reason) { reason.rank } else { 0 }
+}
 
 // The titles after some transfers, and what came of each of those, by its number.
 pub data Titles { owners: Map<Text, Title>, outcomes: Map<Int, Outcome> = Map() }
@@ -36,19 +65,27 @@ pub data Dispute { parcel: Text, claimants: List<Text> }
 
 pub fn Titles.disputes(self) -> List<Dispute> {
   @owners.filter_map((parcel, title) => {
-    :disputed(claimants) = title else return none
+    :disputed(claimants, _) = title else return none
     Dispute { parcel, claimants }
   })
 }
 
-fn Titles.allows(self, transfer: Transfer) -> Bool {
-  claim result == is_allowed(@owners.get(transfer.parcel), transfer)
-
-  match @owners.get(transfer.parcel) {
-    some(:owned(owner)) => not transfer.is_award() and owner == transfer.seller
-    some(:disputed(claimants)) => transfer.is_award() and claimants.has(transfer.buyer)
-    none => false
+fn decide(title: read Title?, transfer: Transfer) -> Outcome {
+  claim (result == :applied) == is_allowed(title, transfer)
+  claim if result is :refused(reason) {
+    is_true_of(reason, title, transfer) and every other: Refusal {
+      if is_true_of(other, title, transfer) { reason.rank <= other.rank }
+    }
   }
+
+  if not transfer.is_award() {
+    is_owner = title is some(:owned(owner)) and owner == transfer.seller
+    return if is_owner { :applied } else { :refused(:not_owner) }
+  }
+
+  some(:disputed(claimants, since)) = title else return :refused(:not_disputed)
+  if transfer.number <= since { return :refused(:too_early) }
+  if claimants.has(transfer.buyer) { :applied } else { :refused(:not_claimant) }
 }
 
 // Decides a transfer for good. A refused sale isn't kept for later, since it would then take effect
@@ -68,19 +105,16 @@ pub fn Titles.apply(edit self, transfer: Transfer) {
 
   // The transfer is now decided, no earlier decision changes, and nothing else is decided.
   claim if is_new {
-    @outcomes.get(transfer.number) == if is_valid { :applied } else { :refused }
+    @outcomes.get(transfer.number) == decide((old @owners).get(transfer.parcel), transfer)
   }
 
   claim every number, outcome in old @outcomes { @outcomes.get(number) == outcome }
   claim every number, _ in @outcomes { number == transfer.number or (old @outcomes).has(number) }
 
   if @outcomes.has(transfer.number) { return }
-  if @allows(transfer) {
-    @owners[transfer.parcel] = :owned(transfer.buyer)
-    @outcomes[transfer.number] = :applied
-  } else {
-    @outcomes[transfer.number] = :refused
-  }
+  outcome = decide(@owners.get(transfer.parcel), transfer)
+  if outcome == :applied { @owners[transfer.parcel] = :owned(transfer.buyer) }
+  @outcomes[transfer.number] = outcome
 }
 
 // Whether this transfer is still undecided after the `earlier` ones.
@@ -113,7 +147,7 @@ pub spec fn outcome_after(opening: Titles, history: [Transfer], number: Int) -> 
   earlier = history[..history.size - 1]
   if outcome_after(opening, earlier, number) is some(outcome) { return outcome }
   if latest.number != number { return none }
-  if is_allowed(title_after(opening, earlier, latest.parcel), latest) { :applied } else { :refused }
+  decide(title_after(opening, earlier, latest.parcel), latest)
 }
 
 // These are the titles after every transfer in the history, in order, and no others.
@@ -126,9 +160,12 @@ pub spec fn follows_from(titles: Titles, opening: Titles, history: [Transfer]) -
     })
 }
 
-pub spec fn has_award(history: [Transfer], parcel: Text, claimants: [Text]) -> Bool {
+pub spec fn has_award(history: [Transfer], parcel: Text, claimants: [Text], since: Int) -> Bool {
   any award in history {
-    award.parcel == parcel and award.seller == "" and claimants.has(award.buyer)
+    award.parcel == parcel
+      and award.seller == ""
+      and award.number > since
+      and claimants.has(award.buyer)
   }
 }
 
@@ -144,10 +181,10 @@ pub fn replay(opening: Titles, transfers: [Transfer]) -> Titles {
     }
   }
 
-  // A dispute only ends by an award to one of its claimants.
+  // A dispute only ends by a later award to one of its claimants.
   claim every parcel, title in opening.owners {
-    if title is :disputed(claimants) and result.owners.get(parcel) != title {
-      has_award(transfers, parcel, claimants)
+    if title is :disputed(claimants, since) and result.owners.get(parcel) != title {
+      has_award(transfers, parcel, claimants, since)
     }
   }
 
@@ -202,7 +239,8 @@ pub fn deeds_by_parcel(opening: Titles, history: [Transfer]) -> Map<Text, List<T
       (deeds.get(parcel) else []) == deeds_after(opening, history[..at], parcel)
     }
 
-    if not titles.outcomes.has(transfer.number) and titles.allows(transfer) {
+    if not titles.outcomes.has(transfer.number)
+        and decide(titles.owners.get(transfer.parcel), transfer) == :applied {
       deeds.get_or_insert(transfer.parcel, []).push(transfer)
     }
 
