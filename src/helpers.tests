@@ -195,6 +195,29 @@ fn random_step(edit rng: random.Rng, honest: [Text]) -> Text {
   }
 }
 
+// A double sale, and then three conflicts that each end in an inquiry. Awards are lodged on both
+// sides, and some come too late to be decided before the inquiry.
+pub fn award_scenario(seed: Int) -> Text {
+  var rng = random.new(seed), lines: List<Text> = ["parcel mill p0", "office o0 1", "office o1 1"]
+  lines += ["colluder x 18", "colluder y 6", "colluder z 2"]
+  for colluder in ["x", "y", "z"] {
+    lines.push("partition o0 {colluder} | o1 {colluder}")
+    for side in 0..2 {
+      lines.push("transfer mill from p0 to p{rng.below(3)} at o{side}")
+    }
+
+    for ending in ["rounds 2", "inquiry"] {
+      for _ in 0..rng.below(5) {
+        lines.push("award mill to p{rng.below(3)} at o{rng.below(2)}")
+      }
+
+      lines.push(ending)
+    }
+  }
+
+  lines.join("\n")
+}
+
 // Whether one office cast both votes, and `a` is at the same height as `b` or spans it.
 pub fn model_breaks_a_rule(a: Vote, b: Vote) -> Bool {
   (x, y) = (a.link, b.link)

@@ -3,8 +3,8 @@ import codec
 import server/scenarios { CommandResult, run_command }
 import ./chain { CheckpointId, genesis }
 import ./helpers {
-  World, close_scenario, inquiry_scenario, model_breaks_a_rule, random_quorum, random_scenario,
-  with_quorum,
+  World, award_scenario, close_scenario, inquiry_scenario, model_breaks_a_rule, random_quorum,
+  random_scenario, with_quorum,
 }
 import ./model { Book }
 import ./offices { OfficeId, Quorum, Weight, two_thirds }
@@ -480,11 +480,17 @@ test "the command prints what the model does, for quorums that are known to vary
   with_tool(() => for seed in 0..100 { expect_model_reports_under_quorum(seed) })
 }
 
+test "the command prints what the model does, with early and rival awards" (seed: Int)
+    with scenarios {
+  with_tool(() => expect_model_report(award_scenario(seed), seed))
+}
+
 // This goes by the disputes that the inquiries list, and not by the model.
 test "an award only ends a dispute that the court could see, and no refusal belies an inquiry" (
   seed: Int,
 ) {
-  plan = scenario.parse(inquiry_scenario(seed) + "\nheal\nloss 0\nrounds 2")
+  start = each(inquiry_scenario(seed), award_scenario(seed))
+  plan = scenario.parse(start + "\nheal\nloss 0\nrounds 2")
   played = simulation.play(plan, seed, _ => {})
   printed = report.render(plan, played, played.audit())
   expulsions = played.inquiries.filter(held => not held.findings.accusations.is_empty())
