@@ -220,6 +220,50 @@ test "bad input exits with 2, and prints no titles" with scenarios {
   })
 }
 
+test "unseen characters that would lose a sale are bad input" with scenarios {
+  (lines, message) = each(
+    (
+      "parcel mill ada\n# sold\rtransfer mill from ada to bo at a",
+      "line 3: a comment can't have U+000D, which looks like the end of a line",
+    ),
+    (
+      "parcel mill ada\ntransfer mill from ada to bo\u{a0} at a\ntransfer mill from bo to cy at a",
+      "line 4: bo looks like a name on line 3, but is written with different characters",
+    ),
+    (
+      "parcel mill Jos\u{e9}\ntransfer mill from Jose\u{301} to bo at a",
+      "line 3: Jose\u{301} looks like a name on line 2, but is written with different characters",
+    ),
+  )
+  with_tool(() => {
+    expect run_command("", input: "office a 1\n{lines}\nrounds 2\n") == refusal(message)
+  })
+}
+
+test "case and accents tell people apart, and a name is hashed as it's written" with scenarios {
+  lines = [
+    "office a 1",
+    "parcel mill Jos\u{e9}  # Lines may end with CR LF.",
+    "transfer mill from Jos\u{e9} to Jose at a",
+    "transfer mill from Jose to jose at a",
+    "transfer mill from jose to ali\u{200c}reza at a",
+    "transfer mill from ali\u{200c}reza to bo at a",
+    "rounds 2",
+  ]
+  stdout = """
+    Final titles at a (checkpoint 1:7802a0a7)
+      mill  bo
+
+    No final checkpoints conflict.
+
+    No office is accused.
+
+    """
+  with_tool(() => {
+    expect run_command("", input: "{lines.join("\r\n")}\r\n") == CommandResult { stdout }
+  })
+}
+
 test "a damaged scenario is played or refused, and never crashes" (position: u16, byte: u8?) {
   var input = copy double_sale
   at = Int(position) % input.size
