@@ -1,3 +1,5 @@
+import random
+
 const setup = "office north 2\ncolluder harbor 1\noffice south 3\nparcel lot#4 ada\n"
 
 test "every kind of line is read, and comments are skipped" {
@@ -100,4 +102,65 @@ test "a mistake in a quorum line is reported with its line" {
   expect complaint("quorum 2/3\nquorum {each("2/3", "3/4")}") == "line 6: there's already a quorum"
   expect complaint("{each("heal", "loss 0", "rounds 0", "inquiry")}\nquorum 2/3")
     == "line 6: the quorum has to come before the first step"
+}
+
+const line_breaks = "\u{b}\u{c}\r\u{85}\u{2028}\u{2029}"
+
+test "a comment is refused just if it holds something that looks like the end of a line" {
+  before = each("#", "heal # a", "heal\t#", "heal\r#", "\u{c}#", "parcel a#b\rbo # c #")
+  after = each("heal", "\r\nheal", "")
+  for code in 0..0x2100 {
+    char = Char.of(u32(code)) else continue
+    if char == '\n' or 0x100 <= code < 0x2000 { continue }
+    said = complaint("{before}{char}{after}")
+    if line_breaks.contains("{char}") {
+      expect said.starts_with("line 5: a comment can't have U+")
+    } else {
+      expect said == "none"
+    }
+  }
+}
+
+// The spellings in each row look alike, and unlike those in any other.
+const lookalikes: List<List<Text>> = [
+  ["bo", "bo\u{a0}", "\u{3000}bo", "b\u{200b}o", "b\u{ad}o\u{202f}", "bo\u{fe0f}", "\u{feff}bo"],
+  ["Bo", "B\u{2060}o", "Bo\u{3164}"],
+  ["b\u{f3}", "bo\u{301}", "bo\u{34f}\u{301}", "bo\u{a0}\u{301}"],
+  ["b\u{1ed9}", "bo\u{323}\u{302}", "bo\u{302}\u{323}"],
+  ["\u{ff42}o"],  // A wide b is only the same letter in NFKC.
+  ["\u{ac00}", "\u{1100}\u{1161}"],
+  ["\u{a0}", "\u{200d}"],
+]
+
+test "a person's name is refused just if an earlier one looks like it, and differs" (seed: Int) {
+  var rng = random.new(seed), lines = "", used = List<(Int, Text)>()
+  for line in 5..12 {
+    form = if line < 7 {
+      "parcel p{line} _"
+    } else if rng.chance(0.5) {
+      "transfer lot#4 from _ to _ at north"
+    } else {
+      "award lot#4 to _ at north"
+    }
+
+    for word in form.words() {
+      person = rng.below(lookalikes.size)
+      name = lookalikes[person][rng.below(lookalikes[person].size)]
+      if word == "_" { used.push((person, name)) }
+      lines.add("{word.replace("_", name)} ")
+    }
+
+    lines.add("\n")
+    if used.any(a => used.any(b => a.0 == b.0 and a.1 != b.1)) {
+      expect complaint(lines).starts_with("line {line}: ")
+        and complaint(lines).contains("looks like")
+      return
+    }
+
+    expect complaint(lines) == "none"
+  }
+}
+
+test "the names of offices and parcels aren't compared by their looks" {
+  expect complaint("office north\u{a0} 1\nparcel lot#4\u{a0} ada\nparcel ada\u{a0} ada") == "none"
 }
