@@ -58,5 +58,5 @@
 - Reasons from several histories are only merged by an expulsion. Until then, each office's section
   of the report gives the reason from its own history.
 - A transfer on a branch that's given up goes into a later batch.
-- Names are compared byte for byte, so two spellings of José are different people.
+- The names of offices and parcels are compared byte for byte, even if they look alike.
 - Sellers don't sign transfers. The office that takes one is trusted to have checked who lodged it.

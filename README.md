@@ -59,6 +59,12 @@ in order. A name is one word, and a word that starts with `#` begins a comment.
 | `inquiry` | Audits the honest offices' combined records, whatever the partition or loss. If anyone is accused, it expels them and settles the titles. |
 | `award PARCEL to NAME at OFFICE` | Lodges a court's ruling. It's a transfer that takes effect exactly when the parcel is then disputed, this line follows the inquiry that opened the dispute, and NAME is a claimant. |
 
+Characters that can't be seen are bad input in two places:
+- A comment can't hold U+000B, U+000C, U+0085, U+2028, U+2029, or a CR that isn't part of CR LF.
+- A person's name can't differ from an earlier one if they match once both lose their Unicode spaces
+  and default-ignorable characters, and are then put in NFC. Case and accents tell people apart, and
+  names are printed and hashed as written.
+
 Transfers of one parcel that are lodged at one office, awards included, are decided in the order of
 their lines. A proposer leaves one out of its batch until each earlier one is in that batch, is in
 the history that it builds on, or was decided before an expulsion. Nothing else waits.

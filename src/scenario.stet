@@ -1,5 +1,6 @@
 // Reads a scenario: the offices, parcels and quorum, and then what happens. README.md has the
 // format.
+import unicode
 import ./network { Percent, Side }
 import ./offices { Office, OfficeId, Quorum, Roster }
 import ./pool { Lodging }
@@ -19,7 +20,11 @@ pub type Scenario {
   pub readonly steps: List<Step> = [],
   has_quorum_line: Bool = false,
   last_lodged: Map<(OfficeId, Text), Int> = Map(),  // By office and parcel.
+  people: Map<Text, Spelling> = Map(),              // By the name's appearance.
 }
+
+// A person's name as it was first written.
+data Spelling { name: Text, line: Int }
 
 pub type ScenarioError = at_line(number: Int, message: Text) | no_honest_office
 
@@ -55,8 +60,9 @@ pub fn Scenario.without_colluders(self, side: Side) -> Side {
 }
 
 fn Scenario.add_line(edit self, line: Str, number: Int) {
-  var words = line.words().list()
-  if words.find_where(word => word.starts_with("#")) is some(comment) { words.truncate(comment) }
+  (content, comment) = split_comment(line)
+  check_comment(comment)
+  words = content.words().list()
 
   // Names are printed in the report, where such a character could fake or hide a line.
   if words.any(word => word.chars.any(char => char.is_unsafe_to_print())) {
@@ -74,11 +80,51 @@ fn Scenario.add_line(edit self, line: Str, number: Int) {
     }
     ["parcel", parcel, owner] => {
       if @owners.has(parcel) { fail mistake("there's already a parcel named {parcel}") }
+      @add_person(owner, number)
       @owners[parcel] = :owned(owner)
     }
     ["quorum", share] => @set_quorum(share)
     else => @steps.push(@read_step(words, number))
   }
+}
+
+// A comment runs from the first word that starts with #.
+fn split_comment(line: Str) -> (Str, Str) {
+  for at, byte in line.bytes {
+    if byte == '#' and (at == 0 or line[at - 1].is_space()) { return (line[..at], line[at..]) }
+  }
+
+  (line, "")
+}
+
+// An editor may show what follows one of these as a line of its own, which would never be played.
+fn check_comment(comment: Str) {
+  for char in comment.chars {
+    if char is '\u{b}' | '\u{c}' | '\r' | '\u{85}' | '\u{2028}' | '\u{2029}' {
+      code = Int(char).hex(4).upper_ascii()
+      fail mistake("a comment can't have U+{code}, which looks like the end of a line")
+    }
+  }
+}
+
+// Names are compared as written, so a second spelling would be someone else who looks the same.
+fn Scenario.add_person(edit self, name: Str, line: Int) {
+  first = @people.get_or_insert(appearance(name), Spelling { name, line })
+  if first.name != name {
+    fail mistake(
+      "{name} looks like a name on line {first.line}, but is written with different characters"
+    )
+  }
+}
+
+// NFC comes last, since an unseen character can keep an accent from joining its letter.
+fn appearance(name: Str) -> Text {
+  var seen = ""
+  for char in name.chars {
+    if not char.is_space() and not unicode.is_default_ignorable(char) { seen.push_char(char) }
+  }
+
+  unicode.nfc(seen)
 }
 
 fn Scenario.add_office(edit self, name: Str, digits: Str) {
@@ -131,6 +177,9 @@ fn Scenario.read_lodging(edit self, name: Str, take transfer: Transfer) -> Step 
   office = @find_office(name)
   if @colluders.has(office) { fail mistake("{name} is a colluder, and takes no transfers") }
   if not @owners.has(transfer.parcel) { fail mistake("there's no parcel named {transfer.parcel}") }
+  if not transfer.is_award() { @add_person(transfer.seller, transfer.number) }
+  @add_person(transfer.buyer, transfer.number)
+
   queue = (office, transfer.parcel)
   previous = @last_lodged.get(queue)
   @last_lodged[queue] = transfer.number
