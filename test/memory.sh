@@ -30,4 +30,14 @@ expect_within() {
 expect_within 2000 100 10000 'loss 90' 'rounds 20'
 [ "$(cksum < out)" = '3455711156 679478' ] || { echo 'the report has changed'; failed=1; }
 
+# However the rivals come about, and whoever reads them, they take at most four times a calm run.
+limit=$(($(peak_mb 40 3000 'loss 0' 'rounds 10') * 4))
+for loss in 50 70 90 99 100; do
+  expect_within $limit 40 3000 "loss $loss" 'rounds 10; inquiry; loss 0; rounds 2'
+  expect_within $limit 40 3000 'loss 0' "loss $loss; rounds 10; inquiry; loss 0; rounds 2"
+done
+
+apart="partition $(seq -s ' | ' -f h%g 0 39)"
+expect_within $limit 40 3000 'loss 0' "$apart; rounds 10; heal; rounds 2; inquiry"
+
 exit $failed
