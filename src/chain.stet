@@ -37,7 +37,7 @@ pub type Checkpoint {
   pub readonly id: CheckpointId,
   pub readonly parent: CheckpointId,
   pub readonly proposer: OfficeId,
-  pub readonly batch: List<Transfer>,
+  pub readonly batch: Frozen<List<Transfer>>,  // Shared, since every office keeps every rival.
 }
   claim @id.height == @parent.height + 1
 
@@ -47,7 +47,8 @@ pub fn Checkpoint.new(
   take batch: List<Transfer>,
 ) -> Checkpoint {
   digest = sha256.sha256(json.encode((parent, proposer, batch)))
-  Checkpoint { id: CheckpointId { height: parent.height + 1, digest }, parent, proposer, batch }
+  id = CheckpointId { height: parent.height + 1, digest }
+  Checkpoint { id, parent, proposer, batch: Frozen.of(batch) }
 }
 
 // The checkpoints that one office has received. They may arrive in any order, so a parent may be
@@ -198,7 +199,7 @@ pub spec fn batches(tree: Tree, floor: Size, id: CheckpointId) -> [Transfer] {
 
   if id.height <= floor { return [] }
   checkpoint = tree.checkpoints.get(id) else return []
-  batches(tree, floor, checkpoint.parent) + checkpoint.batch
+  batches(tree, floor, checkpoint.parent) + checkpoint.batch.value
 }
 
 // Returns the transfers that come after `ancestor`, up to and including those of `id`, in order.
@@ -212,7 +213,7 @@ pub fn Tree.transfers_between(self, ancestor: CheckpointId, id: CheckpointId) ->
       == batches(self, ancestor.height, id)
 
     checkpoint = @checkpoints[at]
-    newest_first += checkpoint.batch.reversed()
+    newest_first += checkpoint.batch.value.reversed()
     at = checkpoint.parent
   }
 

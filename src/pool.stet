@@ -53,10 +53,10 @@ fn Pool.move_to(edit self, tree: Tree, tip: CheckpointId) {
   var leaving = replace(edit @tip, tip), joining = tip
   while leaving != joining {
     if leaving.height > joining.height {
-      for transfer in tree.checkpoints[leaving].batch { @recount(transfer.number, -1) }
+      for transfer in tree.checkpoints[leaving].batch.value { @recount(transfer.number, -1) }
       leaving = tree.checkpoints[leaving].parent
     } else {
-      for transfer in tree.checkpoints[joining].batch { @recount(transfer.number, 1) }
+      for transfer in tree.checkpoints[joining].batch.value { @recount(transfer.number, 1) }
       joining = tree.checkpoints[joining].parent
     }
   }
