@@ -1,13 +1,5 @@
 # Notes
 
-## Open questions
-- **A quorum between a half and two-thirds is refused, though the ticket allows it.** It clashes with
-  SPEC.md's promise that a conflict names a third of the weight (rule 3), which the ticket doesn't
-  lift. Two groups that each hold a share q need only have 2q - 1 in common. Under `quorum 3/5`, a
-  colluder of weight 1 could make rival histories final at two honest offices of weight 2, and the
-  evidence would name a fifth. So such a quorum is bad input, whatever else the scenario has. Should
-  rule 3 promise just 2q - 1 of the weight, so that these charters can be played?
-
 ## Rules that must always hold
 1. An honest office is never accused or expelled.
 2. Every accusation shows two votes that the office really cast, and that break a voting rule.

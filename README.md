@@ -74,8 +74,8 @@ in lowest terms. Exactly that share is enough, and nothing is rounded. It holds 
 in every audit, and after an expulsion it's the same share of the weight that remains.
 
 **A quorum has to be at least two-thirds,** and at most the whole. A smaller majority, such as 3/5,
-would let a conflict name less than a third of the weight (see NOTES.md). A quorum outside that range
-is bad input, as is a second `quorum` line, or one that follows a step.
+would let a conflict name less than a third of the weight. A quorum outside that range is bad input,
+as is a second `quorum` line, or one that follows a step.
 
 Every office keeps every vote, so memory grows with the rounds times the square of the offices. Ten
 offices take about 1 s and 0.6 GB for 10,000 rounds, and a hundred take 3 s and 2.2 GB for 500. Each
@@ -109,10 +109,6 @@ Three rules bend for this, and no further:
 - An office never takes back its history, except that an expulsion replaces it.
 - Titles come only from final batches, but after an expulsion those may be of several histories.
 - Only its owner can sell a parcel, but an award of a disputed one needs no seller.
-
-There's a limit:
-- A sale that's lodged twice is two transfers. If Ada's sale to Bo is lodged on both sides of a
-  conflict, and Bo sells on to Cy on one, Bo is still a claimant beside Cy.
 
 examples/award.txt goes from a double sale to an award:
 
@@ -160,6 +156,15 @@ It prints this, and exits with 1:
     No final checkpoints conflict.
 
     No office is accused.
+
+## Limits
+- **Sales lodged at different offices can be decided out of order.** If Bo's sale to Cy overtakes
+  Ada's to Bo, it's refused for good.
+- **A sale lodged twice can take effect twice, after a buy-back,** since it's two transfers.
+- **Someone who sold on can remain a claimant, if the histories differ earlier.** If Ada's sale to Bo
+  is lodged on both sides of a conflict, and Bo sells on to Cy on one, Bo is a claimant beside Cy.
+- **Steady loss can stop finality,** as with 30 offices at `loss 40`.
+- **With colluders and heavy loss, memory grows with the cube of the offices.**
 
 ## What's proved
 These hold for any scenario and seed, whatever its weights, its quorum and the order of its messages.
@@ -222,8 +227,8 @@ ties a vote in its name to it.
 
 ## What's only tested
 Besides the gaps that are named above:
-- Reading scenarios, including their quorum and which offices collude, and playing each of their
-  lines.
+- Reading scenarios, including their quorum, which offices collude, the refusal of unseen characters
+  and the line that each award and inquiry is known by, and playing each of their lines.
 - The printed text. On random scenarios, the command's inquiries, titles, conflict, evidence and exit
   code are compared with a plain model's. The count of digits that tells a checkpoint's hash from a
   list of others is proved. That the list has all the report's checkpoints is only tested.
@@ -239,6 +244,8 @@ Besides the gaps that are named above:
   search for that one is proved.
 - That time grows in step with the rounds, for a few offices, through partitions and loss
   (test/long-runs.sh).
+- That rival checkpoints with large batches don't multiply a run's memory (test/memory.sh).
+- That lost output gives a warning (test/lost-output.sh).
 - That a checkpoint's hash covers its parent and its batch.
 - That the network delivers, loses and holds back messages as the scenario says, and what the
   colluders do. It's proved only that the network never makes up or alters a message.
