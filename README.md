@@ -202,7 +202,8 @@ that the report prints the right titles, disputes and reasons.
   claimant, owned the parcel at the end of one of them.
 - **A dispute only changes if one of those histories has an award to a claimant,** whose line follows
   the inquiry that opened it.
-- **A transfer that they only refused keeps the first of the reasons that they gave.**
+- **A transfer that they only refused keeps a reason that one of them gave.** That it's the first in
+  the list above is only tested.
 - **All honest offices leave an expulsion with the same titles,** and at the same checkpoint.
 
 **An honest office** (src/node.stet):
@@ -214,7 +215,7 @@ that the report prints the right titles, disputes and reasons.
 - **Its titles come from that history alone,** by applying each transfer, in order, to the starting
   titles. A transfer takes effect exactly when it hasn't been decided before, and is either a sale
   by the owner or an award that follows the parcel's dispute and is to a claimant. Otherwise it's
-  refused for the first reason that's true (src/titles.stet).
+  refused for a reason that's true (src/titles.stet). The order of the reasons is only tested.
 - **It only votes from the highest justified checkpoint that extends its history,** for a descendant
   at the round's height.
 
