@@ -419,6 +419,109 @@ test "a second conflict is judged by the weight that's left" with scenarios {
   })
 }
 
+test "three final histories make three claimants, in byte order" with scenarios {
+  input = """
+    office north 1
+    office south 1
+    office east 1
+    colluder harbor 3
+    parcel mill ada
+    partition north harbor | south harbor | east harbor
+    transfer mill from ada to cy at north
+    transfer mill from ada to Dev at south
+    transfer mill from ada to bo at east
+    rounds 2
+    inquiry
+    heal
+    transfer mill from bo to eve at east
+    rounds 2
+    """
+  stdout = """
+    Inquiry at line 11
+    CONFLICT: 1:45f8877c and 1:0802eb9b are both final, on different branches.
+    Evidence
+      harbor (weight 3) voted twice at height 1
+        0:00000000 -> 1:81cb2aff
+        0:00000000 -> 1:45f8877c
+    The accused hold 3 of the total weight of 6.
+    Expelled: harbor. The total weight is now 3.
+    Disputed: mill (Dev, bo, cy)
+
+    Final titles at north, south, east (checkpoint 3:2dc09b8b)
+      mill  (disputed: Dev, bo, cy)
+      - mill from bo to eve (line 13): refused, as bo wasn't the owner
+
+    No final checkpoints conflict.
+
+    No office is accused.
+
+    """
+  with_tool(() => {
+    expect run_command("", input) == CommandResult { exit_code: 1, stdout }
+  })
+}
+
+test "rival awards open a new dispute, which needs an award of its own" with scenarios {
+  input = """
+    office a 1
+    office b 1
+    colluder x 9
+    colluder y 1
+    parcel mill ada
+    partition a x | b x
+    transfer mill from ada to bo at a
+    transfer mill from ada to cy at b
+    rounds 2
+    inquiry
+    partition a y | b y
+    award mill to bo at a
+    award mill to cy at b
+    heal
+    award mill to ada at a
+    partition a y | b y
+    rounds 2
+    award mill to bo at a
+    inquiry
+    heal
+    award mill to cy at b
+    rounds 2
+    """
+  stdout = """
+    Inquiry at line 10
+    CONFLICT: 1:b5660ec5 and 1:f5aaebbc are both final, on different branches.
+    Evidence
+      x (weight 9) voted twice at height 1
+        0:00000000 -> 1:b5660ec5
+        0:00000000 -> 1:f5aaebbc
+    The accused hold 9 of the total weight of 12.
+    Expelled: x. The total weight is now 3.
+    Disputed: mill (bo, cy)
+
+    Inquiry at line 19
+    CONFLICT: 3:9b973444 and 3:8a1b3d0e are both final, on different branches.
+    Evidence
+      y (weight 1) voted twice at height 3
+        2:00000000 -> 3:9b973444
+        2:00000000 -> 3:8a1b3d0e
+    The accused hold 1 of the total weight of 3.
+    Expelled: y. The total weight is now 2.
+    Disputed: mill (bo, cy)
+
+    Final titles at a, b (checkpoint 5:0891a4fc)
+      mill  cy
+      - mill awarded to ada (line 15): refused, as mill wasn't disputed
+      - mill awarded to bo (line 18): refused, as it came before the dispute
+
+    No final checkpoints conflict.
+
+    No office is accused.
+
+    """
+  with_tool(() => {
+    expect run_command("", input) == CommandResult { exit_code: 1, stdout }
+  })
+}
+
 test "an inquiry settles a history that only the combined records make final" with scenarios {
   input = """
     office a 1

@@ -133,10 +133,11 @@ test "evidence shows two different votes, even if their hashes start alike" with
     transfer mill from ada to cy45790 at south
     rounds 2
     """
-  stdout = """
+  rounds = """
     round 1: justified 1:a0a9237b57, final 0:00000000 at north | justified 1:a0a9237b51, final 0:00000000 at south
     round 2: justified 2:ca1854d5, final 1:a0a9237b57 at north | justified 2:02de1ef6, final 1:a0a9237b51 at south
-
+    """
+  stdout = """
     Final titles at north (checkpoint 1:a0a9237b57)
       mill  bo37989
       - mill from ada to cy45790 (line 7): not final here
@@ -155,7 +156,9 @@ test "evidence shows two different votes, even if their hashes start alike" with
 
     """
   with_tool(() => {
-    expect run_command("--trace", input) == CommandResult { exit_code: 1, stdout }
+    expect run_command("", input) == CommandResult { exit_code: 1, stdout }
+    expect run_command("--trace", input)
+      == CommandResult { exit_code: 1, stdout: "{rounds}\n\n{stdout}" }
   })
 }
 

@@ -102,6 +102,121 @@ test "a sale waits for an earlier one that mild loss delays" with scenarios {
   })
 }
 
+test "under mild loss, offices that lag still have the sales in order" with scenarios {
+  input = """
+    office a 1
+    office b 1
+    office c 1
+    office d 1
+    parcel mill ada
+    loss 20
+    transfer mill from ada to bo at b
+    transfer mill from bo to cy at b
+    rounds 6
+    """
+  stdout = """
+    round 1: justified 1:443b7284, final 0:00000000 at a, b, c, d
+    round 2: justified 1:443b7284, final 0:00000000 at a, b, c, d
+    round 3: justified 1:443b7284, final 0:00000000 at a, c | justified 3:17d3675b, final 0:00000000 at b, d
+    round 4: justified 4:20b44504, final 3:17d3675b at a, b, c, d
+    round 5: justified 4:20b44504, final 3:17d3675b at a, b, c | justified 5:49ee4f9e, final 4:20b44504 at d
+    round 6: justified 6:35421ae0, final 5:49ee4f9e at a, b, d | justified 5:49ee4f9e, final 4:20b44504 at c
+
+    Final titles at a, b, d (checkpoint 5:49ee4f9e)
+      mill  cy
+
+    Final titles at c (checkpoint 4:20b44504)
+      mill  cy
+
+    No final checkpoints conflict.
+
+    No office is accused.
+
+    """
+  with_tool(() => {
+    expect run_command("--trace --seed 39", input) == CommandResult { stdout }
+  })
+}
+
+test "a sale doesn't wait for one that an expulsion found decided" with scenarios {
+  input = """
+    office a 1
+    office b 1
+    colluder x 1
+    parcel mill ada
+    parcel barn kit
+    partition a x | b x
+    transfer mill from ada to bo at a
+    transfer barn from kit to lee at b
+    rounds 2
+    transfer mill from bo to cy at a
+    inquiry
+    heal
+    transfer barn from lee to max at b
+    transfer mill from cy to dev at a
+    rounds 2
+    """
+  stdout = """
+    round 1: justified 1:b5660ec5, final 0:00000000 at a | justified 1:4fe8b024, final 0:00000000 at b
+    round 2: justified 2:4cc74365, final 1:b5660ec5 at a | justified 2:bca709d7, final 1:4fe8b024 at b
+    round 3: justified 3:d37dbca8, final 2:00000000 at a, b
+    round 4: justified 4:7b6616c7, final 3:d37dbca8 at a, b
+
+    Inquiry at line 11
+    CONFLICT: 1:b5660ec5 and 1:4fe8b024 are both final, on different branches.
+    Evidence
+      x (weight 1) voted twice at height 1
+        0:00000000 -> 1:b5660ec5
+        0:00000000 -> 1:4fe8b024
+    The accused hold 1 of the total weight of 3.
+    Expelled: x. The total weight is now 2.
+
+    Final titles at a, b (checkpoint 3:d37dbca8)
+      mill  dev
+      barn  max
+
+    No final checkpoints conflict.
+
+    No office is accused.
+
+    """
+  with_tool(() => {
+    expect run_command("--trace", input) == CommandResult { exit_code: 1, stdout }
+  })
+}
+
+// README.md lists both of these among the limits.
+test "sales at different offices can be decided out of order, and one lodged twice counts twice"
+    with scenarios {
+  input = """
+    office a 2
+    office b 1
+    parcel mill ada
+    parcel barn kit
+    partition a | b
+    transfer mill from ada to bo at a
+    transfer mill from ada to bo at b
+    transfer mill from bo to ada at a
+    transfer barn from kit to lee at b
+    transfer barn from lee to max at a
+    rounds 2
+    heal
+    rounds 2
+    """
+  stdout = """
+    Final titles at a, b (checkpoint 3:1ae0eab0)
+      mill  bo
+      barn  lee
+      - barn from lee to max (line 10): refused, as lee wasn't the owner
+
+    No final checkpoints conflict.
+
+    No office is accused.
+
+    """
+  with_tool(() => { expect run_command("", input) == CommandResult { stdout } })
+}
+
 // The mill goes from p0 to p8 by eight sales at one office, while the network keeps changing.
 fn line_of_sales(seed: Int, has_colluder: Bool) -> Text {
   var rng = random.new(seed), lines: List<Text> = ["parcel mill p0"]
