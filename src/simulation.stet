@@ -3,6 +3,7 @@ part proofs/simulation
 
 import ./audit { Audit, Conflict, is_conflict, shows_conflict }
 import ./chain { CheckpointId, descends }
+import ./colluders { Colluders }
 import ./combined { is_recorded }
 import ./network { Delivery, Network, Side }
 import ./node { Message, Node, is_vote }
@@ -11,7 +12,7 @@ import ./record { Record, are_final_histories }
 import ./scenario { Scenario, Step }
 import ./settlement { is_settlement, is_sold_on }
 import ./titles { Dispute, Titles, Transfer, deeds_after, is_holder }
-import ./votes { Link, SigningKey, clash }
+import ./votes { Link, clash }
 
 // An audit in the middle of a run. Those that it accused were expelled.
 pub type Inquiry {
@@ -42,7 +43,7 @@ spec fn is_expelled(inquiries: [Inquiry], office: OfficeId) -> Bool {
   any inquiry in inquiries { inquiry.findings.accusations.has(office) }
 }
 
-// Each key is either inside an honest office's node or in `colluder_keys`, and can't be copied. So
+// Each key is either inside an honest office's node or in `colluders`, and can't be copied. So
 // nothing here can vote in an honest office's name.
 pub type Simulation {
   pub readonly roster: Roster,
@@ -50,19 +51,19 @@ pub type Simulation {
   pub readonly round: Size = 0,
   pub readonly opening: Titles,  // The titles that every office's history starts from.
   pub readonly inquiries: List<Inquiry> = [],
-  colluder_keys: Map<OfficeId, SigningKey>,
+  colluders: Colluders,
   sides: List<Side>,
   network: Network<Message>,
 }
   claim every office, node in @nodes {
     node.office == office and node.record.tally.roster == @roster
   }
-  claim every office, key in @colluder_keys { key.office == office and not @nodes.has(office) }
+  claim every office, _ in @nodes { not @colluders.has(office) }
   claim every inquiry in @inquiries { inquiry.roster.quorum == @roster.quorum }
   // No inquiry accuses an honest office, and those that it accuses have no key to vote with.
   claim every office: OfficeId {
     if is_expelled(@inquiries, office) {
-      office < @roster.offices.size and not @nodes.has(office) and not @colluder_keys.has(office)
+      office < @roster.offices.size and not @nodes.has(office) and not @colluders.has(office)
     }
   }
   // Every vote in a record was sent, and one that was sent in an honest office's name is its own.
@@ -220,17 +221,19 @@ pub fn Simulation.audit(self) -> Audit {
 fn Simulation.new(scenario: Scenario, seed: Int) -> Simulation {
   claim result.is_of(scenario)
 
-  var nodes = Map<OfficeId, Node>(), colluder_keys = Map<OfficeId, SigningKey>()
+  var nodes = Map<OfficeId, Node>(), colluders = Colluders()
   for at, key in take votes.issue_keys(scenario.roster.offices.size) {
     invariant every id: OfficeId {
       nodes.has(id) == (id < at and not scenario.colluders.has(id))
     }
 
-    invariant every _, held in colluder_keys { scenario.colluders.has(held.office) }
+    invariant every id: OfficeId {
+      if colluders.has(id) { scenario.colluders.has(id) }
+    }
 
     office = key.office
     if scenario.colluders.has(office) {
-      colluder_keys[office] = key
+      colluders.add(key)
     } else {
       nodes[office] = Node(scenario.roster, key)
     }
@@ -241,7 +244,7 @@ fn Simulation.new(scenario: Scenario, seed: Int) -> Simulation {
     roster: scenario.roster,
     nodes,
     opening: Titles { owners: scenario.owners },
-    colluder_keys,
+    colluders,
     sides: [scenario.everyone()],
     network,
   }
@@ -291,7 +294,7 @@ fn Simulation.inquire(edit self, line: Int, earlier: [Step]) {
 fn Simulation.expel(edit self, accused: [OfficeId], line: Int, earlier: [Step]) {
   claim is_without(@roster, old @roster, office => accused.has(office))
   claim every office: OfficeId {
-    @colluder_keys.has(office) == ((old @colluder_keys).has(office) and not accused.has(office))
+    @colluders.has(office) == ((old @colluders).has(office) and not accused.has(office))
   }
 
   claim @round == old @round and starts_afresh(@nodes, @round)
@@ -304,7 +307,7 @@ fn Simulation.expel(edit self, accused: [OfficeId], line: Int, earlier: [Step]) 
   })
 
   @roster = @roster.without(accused, since: @round)
-  @colluder_keys.retain((office, _) => not accused.has(office))
+  @colluders.expel(accused)
   @network.drop_all()
   for _, edit node in @nodes { node.start_afresh(@roster, undecided) }
 }
@@ -382,8 +385,8 @@ fn Simulation.take_turns_proposing(edit self) {
   }
 }
 
-// The colluders tell each side what it wants to hear. They back every link that an honest office
-// there votes for, whatever they've signed before, and hand that office their votes to pass on.
+// The side's honest offices vote, and its colluders back each of their links. The network only
+// joins honest offices, so a colluder's vote is passed on by the first that voted for that link.
 fn Simulation.vote(edit self, side: Side) {
   var first_voters = Map<Link, OfficeId>()
   for office in side {
@@ -393,9 +396,8 @@ fn Simulation.vote(edit self, side: Side) {
     _ = first_voters.get_or_insert(vote.link, office)
   }
 
-  for office in side {
-    key = @colluder_keys.get(office) else continue
-    for link, voter in first_voters { @network.send(voter, :vote(key.sign(link))) }
+  for vote in @colluders.back(side, first_voters.keys()) {
+    @network.send(first_voters[vote.link], :vote(vote))
   }
 }
 
