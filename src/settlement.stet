@@ -1,12 +1,57 @@
 // Makes one set of titles out of several final histories, which all start from the same titles.
 part proofs/settlement
 
+import ./chain { CheckpointId }
+import ./combined
+import ./offices { Roster }
+import ./record { Record, are_final_histories }
 import ./titles {
   Outcome, Title, Titles, Transfer, deeds_after, has_award, is_holder, outcome_after,
 }
 
-// `line` is that of the inquiry, which any dispute that it opens dates from.
-pub fn settle(opening: Titles, histories: [List<Transfer>], line: Int) -> Titles {
+// Settles the histories that these records make final between them. `line` is that of the inquiry,
+// which any dispute that it opens dates from.
+pub fn settle_records(opening: Titles, roster: Roster, records: [Record], line: Int) -> Titles {
+  claim settles(result, opening, roster, records, line)
+
+  whole = combined.combine(roster, records)
+  histories = whole.final_histories()
+  settled = settle(opening, histories, line)
+  proof final_sales_are_kept(settled, opening, whole, histories)
+  settled
+}
+
+// These titles are the settlement of the histories that are final in the combined records.
+pub spec fn settles(
+  settled: Titles,
+  opening: Titles,
+  roster: Roster,
+  records: [Record],
+  line: Int,
+) -> Bool {
+  any whole: Record, histories: List<List<Transfer>> {
+    combined.is_drawn_from(whole, roster, records)
+      and (every part in records { combined.covers(whole, part) })
+      and are_final_histories(whole, histories)
+      and is_settlement(settled, opening, histories, line)
+      and loses_no_final_sale(settled, opening, whole)
+  }
+}
+
+// Whoever got a parcel in a final history is its owner or a claimant, or sold it on in one.
+spec fn loses_no_final_sale(settled: Titles, opening: Titles, whole: Record) -> Bool {
+  every id: CheckpointId, parcel: Text, deed: Transfer {
+    if whole.standing.finalized.has(id)
+        and deeds_after(opening, whole.history_of(id), parcel).has(deed) {
+      is_holder(settled.owners.get(parcel), deed.buyer)
+        or any other, _ in whole.standing.finalized {
+          is_sold_on(deeds_after(opening, whole.history_of(other), parcel), deed)
+        }
+    }
+  }
+}
+
+fn settle(opening: Titles, histories: [List<Transfer>], line: Int) -> Titles {
   claim is_settlement(result, opening, histories, line)
 
   claim every parcel: Text {
@@ -35,7 +80,7 @@ pub fn settle(opening: Titles, histories: [List<Transfer>], line: Int) -> Titles
   }
 }
 
-pub spec fn is_settlement(
+spec fn is_settlement(
   settled: Titles,
   opening: Titles,
   histories: [List<Transfer>],
@@ -97,7 +142,7 @@ spec fn is_start(deeds: [Transfer], longer: [Transfer]) -> Bool {
 }
 
 // Each of the parcel's buyers is its owner or a claimant, or sold it on.
-pub spec fn loses_no_sale(
+spec fn loses_no_sale(
   title: Title?,
   opening: Titles,
   histories: [List<Transfer>],
@@ -111,7 +156,7 @@ pub spec fn loses_no_sale(
   }
 }
 
-pub spec fn is_sold_on(deeds: [Transfer], deed: Transfer) -> Bool {
+spec fn is_sold_on(deeds: [Transfer], deed: Transfer) -> Bool {
   any at in 1..deeds.size { deeds[at - 1] == deed and deeds[at].seller == deed.buyer }
 }
 

@@ -8,10 +8,10 @@ import ./combined { is_recorded }
 import ./network { Delivery, Network, Side }
 import ./node { Message, Node, is_vote }
 import ./offices { OfficeId, Roster, is_without, weight_of }
-import ./record { Record, are_final_histories }
+import ./record { Record }
 import ./scenario { Scenario, Step }
-import ./settlement { is_settlement, is_sold_on }
-import ./titles { Dispute, Titles, Transfer, deeds_after, is_holder }
+import ./settlement { settles }
+import ./titles { Dispute, Titles }
 import ./votes { Link, clash }
 
 // An audit in the middle of a run. Those that it accused were expelled.
@@ -300,7 +300,8 @@ fn Simulation.expel(edit self, accused: [OfficeId], line: Int, earlier: [Step]) 
   claim @round == old @round and starts_afresh(@nodes, @round)
   claim settles(@opening, old @opening, old @roster, (old self).records(), line)
 
-  @opening = @settled_titles(line)
+  records = @nodes.map((_, node) => node.record)
+  @opening = settlement.settle_records(@opening, @roster, records, line)
   undecided = earlier.filter_map(step => {
     :lodge(_, lodging) = step else return none
     if @opening.outcomes.has(lodging.transfer.number) { none } else { lodging.since(@opening) }
@@ -316,47 +317,6 @@ fn Simulation.expel(edit self, accused: [OfficeId], line: Int, earlier: [Step]) 
 spec fn starts_afresh(nodes: Map<OfficeId, Node>, round: Size) -> Bool {
   every _, node in nodes {
     node.head == chain.root_at(round) and node.record.history_of(node.head).is_empty()
-  }
-}
-
-fn Simulation.settled_titles(self, line: Int) -> Titles {
-  claim settles(result, @opening, @roster, @records(), line)
-
-  records = @nodes.map((_, node) => node.record)
-  whole = combined.combine(@roster, records)
-  histories = whole.final_histories()
-  settled = settlement.settle(@opening, histories, line)
-  proof final_sales_are_kept(settled, @opening, whole, histories)
-  settled
-}
-
-// These titles are the settlement of the histories that are final in the combined records.
-spec fn settles(
-  settled: Titles,
-  opening: Titles,
-  roster: Roster,
-  records: [Record],
-  line: Int,
-) -> Bool {
-  any whole: Record, histories: List<List<Transfer>> {
-    combined.is_drawn_from(whole, roster, records)
-      and (every part in records { combined.covers(whole, part) })
-      and are_final_histories(whole, histories)
-      and is_settlement(settled, opening, histories, line)
-      and loses_no_final_sale(settled, opening, whole)
-  }
-}
-
-// Whoever got a parcel in a final history is its owner or a claimant, or sold it on in one.
-spec fn loses_no_final_sale(settled: Titles, opening: Titles, whole: Record) -> Bool {
-  every id: CheckpointId, parcel: Text, deed: Transfer {
-    if whole.standing.finalized.has(id)
-        and deeds_after(opening, whole.history_of(id), parcel).has(deed) {
-      is_holder(settled.owners.get(parcel), deed.buyer)
-        or any other, _ in whole.standing.finalized {
-          is_sold_on(deeds_after(opening, whole.history_of(other), parcel), deed)
-        }
-    }
   }
 }
 

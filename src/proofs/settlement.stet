@@ -82,3 +82,29 @@ proof fn sales_are_kept(
     sale_is_kept(rivals, opening, histories, parcel, at)
   }
 }
+
+// A final history is the start of one that was settled, which has all of its deeds.
+proof fn final_sales_are_kept(
+  settled: Titles,
+  opening: Titles,
+  whole: Record,
+  histories: [List<Transfer>],
+) {
+  require are_final_histories(whole, histories)
+  require every parcel: Text {
+    loses_no_sale(settled.owners.get(parcel), opening, histories, parcel)
+  }
+
+  claim loses_no_final_sale(settled, opening, whole)
+
+  prove every id: CheckpointId, parcel: Text, deed: Transfer {
+    if whole.standing.finalized.has(id)
+        and deeds_after(opening, whole.history_of(id), parcel).has(deed) {
+      any history in histories { deeds_after(opening, history, parcel).has(deed) }
+    }
+  } by {
+    if histories.find_where(history => whole.history_of(id).is_prefix_of(history)) is some(at) {
+      titles.deeds_only_grow(opening, whole.history_of(id), histories[at], parcel)
+    }
+  }
+}
