@@ -1,5 +1,6 @@
-// Plays a scenario: runs a node for each honest office, and acts for the colluders.
-part proofs/simulation
+// Plays a scenario, round by round, with a node for each honest office and a network between them.
+// The parts in simulation/ audit the run and hold its inquiries.
+part simulation/audits, simulation/inquiries, proofs/simulation
 
 import ./audit { Audit, Conflict, is_conflict, shows_conflict }
 import ./chain { CheckpointId, descends }
@@ -13,35 +14,6 @@ import ./scenario { Scenario, Step }
 import ./settlement { settles }
 import ./titles { Dispute, Titles }
 import ./votes { Link, clash }
-
-// An audit in the middle of a run. Those that it accused were expelled.
-pub type Inquiry {
-  pub readonly line: Int,
-  pub readonly roster: Roster,  // The one that was in force when it began.
-  pub readonly findings: Audit,
-  pub readonly disputes: List<Dispute> = [],  // Those that its expulsion left, if it made one.
-  records: ProofOnly<List<Record>>,           // What the honest offices held then.
-}
-  // A conflict names a third of the weight then in force, and is reported exactly when there is
-  // one.
-  claim @findings.accused_weight == weight_of(@roster, office => @findings.accusations.has(office))
-  claim every pair: Conflict {
-    if shows_conflict(@roster, @records, pair) { 3 * @findings.accused_weight >= @roster.total }
-  }
-  claim if @findings.conflict is some(found) { shows_conflict(@roster, @records, found) }
-  claim if combined.has_no_collision(@records) {
-    audit.misses_no_conflict(@roster, @records, @findings.conflict)
-  }
-
-pub spec fn Inquiry.has_conflict(self) -> Bool {
-  any pair: Conflict { shows_conflict(@roster, @records, pair) }
-}
-
-pub spec fn Inquiry.has_no_collision(self) -> Bool { combined.has_no_collision(@records) }
-
-spec fn is_expelled(inquiries: [Inquiry], office: OfficeId) -> Bool {
-  any inquiry in inquiries { inquiry.findings.accusations.has(office) }
-}
 
 // Each key is either inside an honest office's node or in `colluders`, and can't be copied. So
 // nothing here can vote in an honest office's name.
@@ -143,81 +115,6 @@ pub fn play(scenario: Scenario, seed: Int, after_round: fn(Simulation)) -> Simul
   simulation
 }
 
-spec fn Simulation.records(self) -> [Record] {
-  @nodes.entry_list().map(entry => entry.value.record)
-}
-
-// What the honest offices hold between them makes two checkpoints final, and the higher isn't built
-// on the lower.
-pub spec fn Simulation.has_conflict(self) -> Bool {
-  any pair: Conflict { shows_conflict(@roster, @records(), pair) }
-}
-
-// No two honest offices have different parents for one hash.
-pub spec fn Simulation.has_no_collision(self) -> Bool {
-  every _, ours in @nodes {
-    every _, theirs in @nodes { chain.agree(ours.record.tree, theirs.record.tree) }
-  }
-}
-
-// Some honest office has received this vote.
-pub spec fn Simulation.has_heard(self, office: OfficeId, link: Link) -> Bool {
-  any _, node in @nodes { node.record.tally.votes.has((office, link)) }
-}
-
-// The colluders hand in no records, so all the evidence is what honest offices received.
-pub fn Simulation.audit(self) -> Audit {
-  // An honest office is never accused.
-  claim every office, _ in result.accusations {
-    office < @roster.offices.size and not @nodes.has(office)
-  }
-
-  // Every accusation shows two votes that were really sent in that office's name.
-  claim every office, accusation in result.accusations {
-    accusation.first.office == office
-      and was_sent(@network.sent, office, accusation.first.link)
-      and was_sent(@network.sent, office, accusation.second.link)
-  }
-
-  // An office is accused if any honest offices have heard votes of its that break a rule.
-  claim every office: OfficeId, a: Link, b: Link {
-    if @has_heard(office, a) and @has_heard(office, b) and clash(a, b) {
-      result.accusations.has(office)
-    }
-  }
-
-  // A conflict names a third of the weight, and is reported exactly when there is one.
-  claim result.accused_weight == weight_of(@roster, office => result.accusations.has(office))
-  claim if @has_conflict() { 3 * result.accused_weight >= @roster.total }
-  claim if result.conflict is not none { @has_conflict() }
-  claim if @has_conflict() and @has_no_collision() { result.conflict is not none }
-
-  // The conflict that it reports is a real one, and the lowest, among all the honest offices.
-  claim if result.conflict is some(found) { shows_conflict(@roster, @records(), found) }
-  claim if @has_no_collision() {
-    audit.misses_no_conflict(@roster, @records(), result.conflict)
-  }
-
-  // All of that covers any conflict between what two honest offices have each seen become final.
-  claim every _, ours in @nodes {
-    every _, theirs in @nodes {
-      every pair: Conflict {
-        if is_conflict(ours.record, theirs.record, pair) {
-          shows_conflict(@roster, @records(), pair)
-        }
-      }
-    }
-  }
-
-  records = @nodes.map((_, node) => node.record)
-  findings = audit.examine(@roster, records)
-  proof no_honest_offense(self, records)
-  proof seen_conflicts_are_shown(self, records)
-  prove identical(records[..], @records())
-  prove if @has_no_collision() { combined.has_no_collision(records) }
-  findings
-}
-
 fn Simulation.new(scenario: Scenario, seed: Int) -> Simulation {
   claim result.is_of(scenario)
 
@@ -247,76 +144,6 @@ fn Simulation.new(scenario: Scenario, seed: Int) -> Simulation {
     colluders,
     sides: [scenario.everyone()],
     network,
-  }
-}
-
-fn Simulation.inquire(edit self, line: Int, earlier: [Step]) {
-  // It adds one inquiry, on the records and the roster as they were.
-  claim @inquiries.size == (old @inquiries).size + 1
-  claim every at, was in old @inquiries { identical(@inquiries[at], was) }
-  claim @inquiries.last() is some(held)
-    and held.roster == old @roster
-    and identical(held.records[..], (old self).records())
-    and last Simulation.audit returned found
-    and identical(held.findings, found)
-
-  // Just the accused lose their weight, and if there are none, nothing else changes.
-  claim @inquiries.last() is some(held)
-    and is_without(@roster, old @roster, office => held.findings.accusations.has(office))
-  claim if @inquiries.last() is some(held) and held.findings.accusations.is_empty() {
-    identical(@nodes, old @nodes)
-      and identical(@network, old @network)
-      and identical(@opening, old @opening)
-      and @roster == old @roster
-  }
-
-  claim if @inquiries.last() is some(held) and not held.findings.accusations.is_empty() {
-    starts_afresh(@nodes, @round)
-      and settles(@opening, old @opening, old @roster, (old self).records(), line)
-  }
-
-  var inquiry = Inquiry {
-    line,
-    roster: @roster,
-    findings: @audit(),
-    records: proof_only(@records()),
-  }
-
-  if not inquiry.findings.accusations.is_empty() {
-    @expel(inquiry.findings.accusations.keys(), line, earlier)
-    inquiry.disputes = @opening.disputes()
-  }
-
-  @inquiries.push(inquiry)
-}
-
-// Settles the titles, and starts every honest office afresh from them, without the accused.
-fn Simulation.expel(edit self, accused: [OfficeId], line: Int, earlier: [Step]) {
-  claim is_without(@roster, old @roster, office => accused.has(office))
-  claim every office: OfficeId {
-    @colluders.has(office) == ((old @colluders).has(office) and not accused.has(office))
-  }
-
-  claim @round == old @round and starts_afresh(@nodes, @round)
-  claim settles(@opening, old @opening, old @roster, (old self).records(), line)
-
-  records = @nodes.map((_, node) => node.record)
-  @opening = settlement.settle_records(@opening, @roster, records, line)
-  undecided = earlier.filter_map(step => {
-    :lodge(_, lodging) = step else return none
-    if @opening.outcomes.has(lodging.transfer.number) { none } else { lodging.since(@opening) }
-  })
-
-  @roster = @roster.without(accused, since: @round)
-  @colluders.expel(accused)
-  @network.drop_all()
-  for _, edit node in @nodes { node.start_afresh(@roster, undecided) }
-}
-
-// No office has a batch of its own left, so each has just the opening titles.
-spec fn starts_afresh(nodes: Map<OfficeId, Node>, round: Size) -> Bool {
-  every _, node in nodes {
-    node.head == chain.root_at(round) and node.record.history_of(node.head).is_empty()
   }
 }
 
