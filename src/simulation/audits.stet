@@ -11,12 +11,7 @@ pub spec fn Simulation.has_conflict(self) -> Bool {
   any pair: Conflict { shows_conflict(@roster, @records(), pair) }
 }
 
-// No two honest offices have different parents for one hash.
-pub spec fn Simulation.has_no_collision(self) -> Bool {
-  every _, ours in @nodes {
-    every _, theirs in @nodes { chain.agree(ours.record.tree, theirs.record.tree) }
-  }
-}
+pub spec fn Simulation.has_no_collision(self) -> Bool { combined.has_no_collision(@records()) }
 
 // Some honest office has received this vote.
 pub spec fn Simulation.has_heard(self, office: OfficeId, link: Link) -> Bool {
@@ -44,13 +39,11 @@ pub fn Simulation.audit(self) -> Audit {
     }
   }
 
-  // A conflict names a third of the weight, and is reported exactly when there is one.
+  // A conflict names a third of the weight.
   claim result.accused_weight == weight_of(@roster, office => result.accusations.has(office))
   claim if @has_conflict() { 3 * result.accused_weight >= @roster.total }
-  claim if result.conflict is not none { @has_conflict() }
-  claim if @has_conflict() and @has_no_collision() { result.conflict is not none }
 
-  // The conflict that it reports is a real one, and the lowest, among all the honest offices.
+  // A conflict that it reports is a real one, and it reports the lowest whenever there are any.
   claim if result.conflict is some(found) { shows_conflict(@roster, @records(), found) }
   claim if @has_no_collision() {
     audit.misses_no_conflict(@roster, @records(), result.conflict)
@@ -72,6 +65,5 @@ pub fn Simulation.audit(self) -> Audit {
   proof no_honest_offense(self, records)
   proof seen_conflicts_are_shown(self, records)
   prove identical(records[..], @records())
-  prove if @has_no_collision() { combined.has_no_collision(records) }
   findings
 }
