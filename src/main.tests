@@ -342,8 +342,7 @@ fn model_title_lines(plan: Scenario, book: Book) -> List<Text> {
     }
   })
 
-  for step in plan.steps {
-    :lodge(_, lodging) = step else continue
+  for lodging in plan.lodgings {
     lodged = lodging.transfer
     if book.done.has(lodged) { continue }
     (what, why) = if lodged.seller == "" {
@@ -541,8 +540,7 @@ test "an award only ends a dispute that the court could see, and no refusal beli
   played = simulation.play(plan, seed, _ => {})
   printed = report.render(plan, played, played.audit())
   expulsions = played.inquiries.filter(held => not held.findings.accusations.is_empty())
-  for step in plan.steps {
-    :lodge(_, lodging) = step else continue
+  for lodging in plan.lodgings {
     award = lodging.transfer
     if not award.is_award() { continue }
     listed = expulsions.last_where(held => held.line < award.number)?.disputes else []

@@ -3,7 +3,6 @@ import random
 import server/scenarios { CommandResult, run_command }
 import ./helpers { inquiry_scenario, random_partition }
 import ./main
-import ./offices { OfficeId }
 import ./scenario
 import ./simulation
 import ./titles { Transfer }
@@ -249,12 +248,12 @@ test "a line of good sales at one office reaches its last buyer, whatever the ne
 }
 
 test "every branch has an office's transfers of a parcel in order, and skips none" (seed: Int) {
-  plan = scenario.parse(each(line_of_sales(seed, has_colluder: true), inquiry_scenario(seed)))
-  var queues = Map<(OfficeId, Text), List<Transfer>>()
-  for step in plan.steps {
-    :lodge(office, lodging) = step else continue
-    queues.get_or_insert((office, lodging.transfer.parcel), []).push(lodging.transfer)
-  }
+  text = each(line_of_sales(seed, has_colluder: true), inquiry_scenario(seed))
+  (plan, lines) = (scenario.parse(text), text.lines())
+  queues = plan.lodgings.map(lodging => lodging.transfer).group_by(transfer => {
+    office = lines[transfer.number - 1].words().last() else panic("a transfer's line is blank")
+    "{transfer.parcel} at {office}"
+  })
 
   _ = simulation.play(plan, seed, so_far => {
     for _, queue in queues { expect_in_order(queue, so_far) }

@@ -93,8 +93,7 @@ fn owner_text(title: Title) -> Text {
 // Accounts for each of the scenario's transfers that hasn't changed a title.
 fn unapplied_lines(scenario: Scenario, titles: Titles) -> Text {
   var lines = ""
-  for step in scenario.steps {
-    :lodge(_, lodging) = step else continue
+  for lodging in scenario.lodgings {
     transfer = lodging.transfer
     status = match titles.outcomes.get(transfer.number) {
       some(:applied) => continue

@@ -7,7 +7,7 @@ import ./pool { Lodging }
 import ./titles { Title, Transfer }
 
 pub type Step =
-  | lodge(office: OfficeId, lodging: Lodging)
+  | lodge(office: OfficeId, position: Size)  // The position is in the scenario's `lodgings`.
   | partition(List<Side>)  // An honest office is on one side, and a colluder on any number.
   | loss(Percent)
   | rounds(Int)
@@ -18,6 +18,7 @@ pub type Scenario {
   pub readonly colluders: Set<OfficeId> = Set(),
   pub readonly owners: Map<Text, Title> = Map(),
   pub readonly steps: List<Step> = [],
+  pub readonly lodgings: List<Lodging> = [],  // In the order of their lines.
   has_quorum_line: Bool = false,
   last_lodged: Map<(OfficeId, Text), Int> = Map(),  // By office and parcel.
   people: Map<Text, Spelling> = Map(),              // By the name's appearance.
@@ -57,6 +58,10 @@ pub fn Scenario.honest_offices(self) -> Side { @without_colluders(@everyone()) }
 
 pub fn Scenario.without_colluders(self, side: Side) -> Side {
   side.filter(office => not @colluders.has(office))
+}
+
+pub fn Scenario.lodged_before(self, line: Int) -> [Lodging] {
+  @lodgings[..@lodgings.partition_point(lodging => lodging.transfer.number < line)]
 }
 
 fn Scenario.add_line(edit self, line: Str, number: Int) {
@@ -183,7 +188,8 @@ fn Scenario.read_lodging(edit self, name: Str, take transfer: Transfer) -> Step 
   queue = (office, transfer.parcel)
   previous = @last_lodged.get(queue)
   @last_lodged[queue] = transfer.number
-  :lodge(office, Lodging { transfer, previous })
+  @lodgings.push(Lodging { transfer, previous })
+  :lodge(office, @lodgings.size - 1)
 }
 
 fn Scenario.read_sides(self, words: [Str]) -> List<Side> {

@@ -21,14 +21,16 @@ test "every kind of line is read, and comments are skipped" {
   expect scenario.owners["lot#4"] == :owned("ada")
   sale = Transfer { number: 7, parcel: "lot#4", seller: "ada", buyer: "bo" }
   award = Transfer { number: 13, parcel: "lot#4", seller: "", buyer: "cy" }
+  expect scenario.lodgings == [Lodging { transfer: sale }, Lodging { transfer: award }]
+  expect [7, 8, 13, 14].map(line => scenario.lodged_before(line).size) == [0, 1, 1, 2]
   expect scenario.steps == [
-    :lodge(2, Lodging { transfer: sale }),
+    :lodge(2, 0),
     :partition([[0, 1], [1, 2]]),
     :partition([[2, 0]]),
     :loss(15),
     :rounds(2),
     :partition([[0, 1, 2]]),
-    :lodge(0, Lodging { transfer: award }),
+    :lodge(0, 1),
     :inquiry(14),
   ]
 }

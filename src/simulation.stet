@@ -9,8 +9,9 @@ import ./combined { is_recorded }
 import ./network { Delivery, Network, Side }
 import ./node { Message, Node, is_vote }
 import ./offices { OfficeId, Roster, is_without, weight_of }
+import ./pool { Lodging }
 import ./record { Record }
-import ./scenario { Scenario, Step }
+import ./scenario { Scenario }
 import ./settlement { settles }
 import ./titles { Dispute, Titles }
 import ./votes { Link, clash }
@@ -91,13 +92,15 @@ pub fn play(scenario: Scenario, seed: Int, after_round: fn(Simulation)) -> Simul
   claim result.is_of(scenario)
 
   var simulation = Simulation(scenario, seed)
-  for at, step in scenario.steps {
+  for step in scenario.steps {
     invariant simulation.is_of(scenario)
 
     match step {
-      :lodge(office, lodging) =>
-        simulation.network.send(office, :transfer(lodging.since(simulation.opening)))
-      :inquiry(line) => simulation.inquire(line, scenario.steps[..at])
+      :lodge(office, position) => simulation.network.send(
+        office,
+        :transfer(scenario.lodgings[position].since(simulation.opening)),
+      )
+      :inquiry(line) => simulation.inquire(line, scenario.lodged_before(line))
       :loss(percent) => simulation.network.set_loss(percent)
       :partition(sides) => {
         simulation.sides = sides

@@ -128,12 +128,7 @@ test "with under a third colluding, a healed network decides every transfer once
   ending = ending_of(start + "\nheal\nloss 0\nrounds 2", seed)
   if 3 * ending.colluding_weight() >= ending.scenario.roster.total { return }
 
-  lodged = ending.scenario.steps.filter_map(step => if step is :lodge(_, lodging) {
-    lodging.transfer.number
-  } else {
-    none
-  })
-
+  lodged = ending.scenario.lodgings.map(lodging => lodging.transfer.number)
   for _, node in ending.simulation.nodes {
     expect node.head.height == ending.simulation.round - 1
     expect node.head == ending.simulation.nodes[0].head
@@ -182,10 +177,9 @@ test "once under a third is left colluding, a healed network decides every trans
   colluding = ending.scenario.colluders.keys().sum(office => roster.offices[office].weight)
   if 3 * colluding >= roster.total { return }
 
-  lodged = ending.scenario.steps.count(step => step is :lodge(_, _))
   for _, node in ending.simulation.nodes {
     expect node.head.height == ending.simulation.round - 1
-    expect node.titles(ending.simulation.opening).outcomes.size == lodged
+    expect node.titles(ending.simulation.opening).outcomes.size == ending.scenario.lodgings.size
   }
 }
 
@@ -196,10 +190,8 @@ test "the random inquiries reach repeated conflicts, disputes and awards that ta
     (inquiries, outcomes) = (ending.simulation.inquiries, ending.simulation.opening.outcomes)
     if inquiries.count(inquiry => inquiry.findings.conflict is not none) > 1 { repeats += 1 }
     if inquiries.any(inquiry => not inquiry.disputes.is_empty()) { disputes += 1 }
-    awards += ending.scenario.steps.count(step => {
-      step is :lodge(_, lodged)
-        and lodged.transfer.is_award()
-        and outcomes.get(lodged.transfer.number) == :applied
+    awards += ending.scenario.lodgings.count(lodging => {
+      lodging.transfer.is_award() and outcomes.get(lodging.transfer.number) == :applied
     })
   }
 

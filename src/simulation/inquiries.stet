@@ -30,7 +30,8 @@ spec fn is_expelled(inquiries: [Inquiry], office: OfficeId) -> Bool {
   any inquiry in inquiries { inquiry.findings.accusations.has(office) }
 }
 
-fn Simulation.inquire(edit self, line: Int, earlier: [Step]) {
+// `lodged` has all that's been lodged so far.
+fn Simulation.inquire(edit self, line: Int, lodged: [Lodging]) {
   // It adds one inquiry, on the records and the roster as they were.
   claim @inquiries.size == (old @inquiries).size + 1
   claim every at, was in old @inquiries { identical(@inquiries[at], was) }
@@ -63,7 +64,7 @@ fn Simulation.inquire(edit self, line: Int, earlier: [Step]) {
   }
 
   if not inquiry.findings.accusations.is_empty() {
-    @expel(inquiry.findings.accusations.keys(), line, earlier)
+    @expel(inquiry.findings.accusations.keys(), line, lodged)
     inquiry.disputes = @opening.disputes()
   }
 
@@ -71,7 +72,7 @@ fn Simulation.inquire(edit self, line: Int, earlier: [Step]) {
 }
 
 // Settles the titles, and starts every honest office afresh from them, without the accused.
-fn Simulation.expel(edit self, accused: [OfficeId], line: Int, earlier: [Step]) {
+fn Simulation.expel(edit self, accused: [OfficeId], line: Int, lodged: [Lodging]) {
   claim is_without(@roster, old @roster, office => accused.has(office))
   claim every office: OfficeId {
     @colluders.has(office) == ((old @colluders).has(office) and not accused.has(office))
@@ -82,8 +83,7 @@ fn Simulation.expel(edit self, accused: [OfficeId], line: Int, earlier: [Step]) 
 
   records = @nodes.map((_, node) => node.record)
   @opening = settlement.settle_records(@opening, @roster, records, line)
-  undecided = earlier.filter_map(step => {
-    :lodge(_, lodging) = step else return none
+  undecided = lodged.filter_map(lodging => {
     if @opening.outcomes.has(lodging.transfer.number) { none } else { lodging.since(@opening) }
   })
 
