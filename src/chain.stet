@@ -93,7 +93,7 @@ fn shortcut_above(shortcuts: Shortcuts, parent: CheckpointId) -> CheckpointId {
   if parent.height - middle.height == middle.height - far.height { far } else { parent }
 }
 
-pub fn Tree.new(root: CheckpointId = genesis) -> Tree { Tree { root } }
+pub fn Tree.new(root: CheckpointId) -> Tree { Tree { root } }
 
 // Whether following parents from `id` leads to `ancestor`. A checkpoint descends from itself.
 pub spec fn descends(tree: Tree, id: CheckpointId, ancestor: CheckpointId) -> Bool {

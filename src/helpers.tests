@@ -25,7 +25,7 @@ pub fn branch(root: CheckpointId, length: Size, proposer: OfficeId = 0) -> List<
 }
 
 pub fn tree_of(checkpoints: [Checkpoint]) -> Tree {
-  var tree = Tree()
+  var tree = Tree(chain.genesis)
   for checkpoint in checkpoints { tree.add(checkpoint) }
   tree
 }

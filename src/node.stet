@@ -4,7 +4,7 @@
 // Time is in rounds, and round N makes the checkpoint at height N.
 import ./chain { Checkpoint, CheckpointId, batches, descends }
 import ./offices { OfficeId, Roster }
-import ./pool { Lodging, Pool }
+import ./pool { Decided, Lodging, Pool }
 import ./record { Record, is_counted, is_direct, is_final, is_justified }
 import ./titles { Titles }
 import ./voter { Voter }
@@ -84,12 +84,17 @@ pub fn Node.new(take roster: Roster, take key: SigningKey) -> Node {
     head: root,
     anchor: root,
     voter: Voter(key),
-    pool: Pool(root),
+    pool: Pool(root, Frozen.of(Set())),
   }
 }
 
 // Gives up its history after an expulsion. Its voter still remembers what it has signed.
-pub fn Node.start_afresh(edit self, take roster: Roster, undecided: [Lodging]) {
+pub fn Node.start_afresh(
+  edit self,
+  take roster: Roster,
+  take decided: Decided,
+  undecided: [Lodging],
+) {
   require roster.total > 0
   claim @office == old @office and @signed() == (old self).signed()
   claim @record.tally.roster == old roster and @record.tally.votes.is_empty()
@@ -99,7 +104,7 @@ pub fn Node.start_afresh(edit self, take roster: Roster, undecided: [Lodging]) {
   @record = Record(roster)
   @head = root
   @anchor = root
-  @pool = Pool(root)
+  @pool = Pool(root, decided)
   for lodging in undecided { @pool.add(lodging) }
 }
 

@@ -1,27 +1,26 @@
 // The transfers that an office has heard of, and which of them can go into its next batch.
-import ./chain { CheckpointId, Tree, genesis }
-import ./titles { Titles, Transfer }
+import ./chain { CheckpointId, Tree }
+import ./titles { Transfer }
 
 // News of a transfer. It has to wait for `previous`, the number of the last transfer of that parcel
 // that was lodged at the same office. Only the transfer goes into a batch, and so into a hash.
 pub data Lodging { transfer: Transfer, previous: Int? = none }
 
-// What the opening titles have decided never comes up in a batch, so it mustn't be waited for.
-pub fn Lodging.since(self, opening: Titles) -> Lodging {
-  is_decided = @previous is some(number) and opening.outcomes.has(number)
-  Lodging { transfer: @transfer, previous: if is_decided { none } else { @previous } }
-}
+// The numbers of the transfers that were decided before the last expulsion. They never come up in
+// a batch again, so nothing waits for them. All the offices share one set.
+pub type Decided = Frozen<Set<Int>>
 
 // Each transfer is known by its number.
 pub type Pool {
   tip: CheckpointId,
+  decided: Decided,
   heard: Map<Int, Lodging> = Map(),
   next: Map<Int, Int> = Map(),      // The one that waits for each, if that's been heard of.
   included: Map<Int, Int> = Map(),  // How often each comes up on the way to `tip`.
   ready: Set<Int> = Set(),          // Heard of and not included, with nothing left to wait for.
 }
 
-pub fn Pool.new(root: CheckpointId = genesis) -> Pool { Pool { tip: root } }
+pub fn Pool.new(root: CheckpointId, take decided: Decided) -> Pool { Pool { tip: root, decided } }
 
 // News of a transfer can come after its batch.
 pub fn Pool.add(edit self, lodging: Lodging) {
@@ -33,7 +32,7 @@ pub fn Pool.add(edit self, lodging: Lodging) {
 
 // Returns the transfers that aren't in the history of `tip`, in the order that they were lodged. So
 // a transfer on a branch that was given up goes into a new batch. One is left out until its
-// previous one is in that history or this batch, and until then it costs no time here.
+// previous one is in that history, this batch or `decided`, and until then it costs no time here.
 pub fn Pool.next_batch(edit self, tree: Tree, tip: CheckpointId) -> List<Transfer> {
   claim every at in 1..result.size { result[at - 1].number <= result[at].number }
 
@@ -70,7 +69,8 @@ fn Pool.recount(edit self, number: Int, change: Int) {
 
 fn Pool.refresh(edit self, number: Int) {
   lodging = @heard.get(number) else return
-  has_to_wait = lodging.previous is some(previous) and not @is_included(previous)
+  has_to_wait =
+    lodging.previous is some(previous) and not @is_included(previous) and not @decided.has(previous)
   if has_to_wait or @is_included(number) { @ready.swap_remove(number) } else { @ready.add(number) }
 }
 

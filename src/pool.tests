@@ -1,6 +1,8 @@
 import random
-import ./chain { Checkpoint }
+import ./chain { Checkpoint, genesis }
 import ./helpers { sale, tree_of }
+
+fn empty_pool() -> Pool { Pool(genesis, Frozen.of(Set())) }
 
 test "a batch is in order, and leaves out what's final or on its branch already" {
   sales = List.filled_by(5, number => sale(number, "ada", "bo"))
@@ -8,7 +10,7 @@ test "a batch is in order, and leaves out what's final or on its branch already"
   second = Checkpoint(first.id, 0, [sales[0]])
   third = Checkpoint(second.id, 0, [sales[2]])
   tree = tree_of([first, second, third])
-  var pool = Pool()
+  var pool = empty_pool()
   expect pool.next_batch(tree, first.id).is_empty()
   for transfer in sales.reversed() + sales { pool.add(Lodging { transfer }) }
   expect pool.next_batch(tree, third.id) == [sales[1], sales[4]]
@@ -16,15 +18,22 @@ test "a batch is in order, and leaves out what's final or on its branch already"
 }
 
 test "a batch is in the order of its lines, whatever order they were heard in" (numbers: List<u8>) {
-  var pool = Pool()
+  var pool = empty_pool()
   for number in numbers { pool.add(Lodging { transfer: sale(number, "ada", "bo") }) }
-  expect pool.next_batch(Tree(), genesis).map(transfer => transfer.number)
+  expect pool.next_batch(Tree(genesis), genesis).map(transfer => transfer.number)
     == Set.of(numbers.map(number => Int(number))).keys().sorted()
+}
+
+test "a transfer doesn't wait for one that was decided before an expulsion" {
+  var pool = Pool(genesis, Frozen.of(Set.of([1])))
+  pool.add(Lodging { transfer: sale(3, "ada", "bo"), previous: 1 })
+  pool.add(Lodging { transfer: sale(4, "ada", "cy"), previous: 2 })
+  expect pool.next_batch(Tree(genesis), genesis) == [sale(3, "ada", "bo")]
 }
 
 test "on any branch, a batch has just what its history lacks, and needn't wait" (seed: Int) {
   queues = each(8, 3, 1)  // The sales are dealt out to this many offices. With 8, none has to wait.
-  var rng = random.new(seed), tree = Tree(), pool = Pool(), heard = List<Transfer>()
+  var rng = random.new(seed), tree = Tree(genesis), pool = empty_pool(), heard = List<Transfer>()
   var ids: List<CheckpointId> = [genesis]
   sales = List.filled_by(8, number => sale(number, "ada", "bo"))
   for _ in 0..20 {

@@ -9,7 +9,7 @@ import ./combined { is_recorded }
 import ./network { Delivery, Network, Side }
 import ./node { Message, Node, is_vote }
 import ./offices { OfficeId, Roster, is_without, weight_of }
-import ./pool { Lodging }
+import ./pool { Decided, Lodging }
 import ./record { Record }
 import ./scenario { Scenario }
 import ./settlement { settles }
@@ -96,10 +96,8 @@ pub fn play(scenario: Scenario, seed: Int, after_round: fn(Simulation)) -> Simul
     invariant simulation.is_of(scenario)
 
     match step {
-      :lodge(office, position) => simulation.network.send(
-        office,
-        :transfer(scenario.lodgings[position].since(simulation.opening)),
-      )
+      :lodge(office, position) =>
+        simulation.network.send(office, :transfer(scenario.lodgings[position]))
       :inquiry(line) => simulation.inquire(line, scenario.lodged_before(line))
       :loss(percent) => simulation.network.set_loss(percent)
       :partition(sides) => {

@@ -83,14 +83,13 @@ fn Simulation.expel(edit self, accused: [OfficeId], line: Int, lodged: [Lodging]
 
   records = @nodes.map((_, node) => node.record)
   @opening = settlement.settle_records(@opening, @roster, records, line)
-  undecided = lodged.filter_map(lodging => {
-    if @opening.outcomes.has(lodging.transfer.number) { none } else { lodging.since(@opening) }
-  })
+  decided: Decided = Frozen.of(Set.of(@opening.outcomes.keys()))
+  undecided = lodged.filter(lodging => not decided.has(lodging.transfer.number))
 
   @roster = @roster.without(accused, since: @round)
   @colluders.expel(accused)
   @network.drop_all()
-  for _, edit node in @nodes { node.start_afresh(@roster, undecided) }
+  for _, edit node in @nodes { node.start_afresh(@roster, decided, undecided) }
 }
 
 // No office has a batch of its own left, so each has just the opening titles.
