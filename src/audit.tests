@@ -1,9 +1,7 @@
 import random
 import ./chain { Checkpoint, genesis }
-import ./helpers {
-  World, branch, free_for_all, model_breaks_a_rule, record_of, roster_of, votes_for,
-}
-import ./model
+import ./helpers { branch, free_for_all, record_of, roster_of, votes_for }
+import ./model { World }
 
 // A record of three equal offices, in which these voters have made `id` final by way of `child`.
 fn finalizing(
@@ -99,7 +97,7 @@ fn expect_model_audit(seed: Int) {
   if has_conflict { expect 3 * audit.accused_weight >= world.weights.sum() }
 
   for office in 0..world.weights.size {
-    is_guilty = cast.any(a => a.office == office and cast.any(b => model_breaks_a_rule(a, b)))
+    is_guilty = cast.any(a => a.office == office and cast.any(b => model.breaks_a_rule(a, b)))
     expect audit.accusations.has(office) == is_guilty
   }
 }

@@ -1,6 +1,7 @@
 // Helpers that several test files share.
 import random
 import ./chain { Checkpoint, CheckpointId, Tree }
+import ./model { World }
 import ./offices { Office, OfficeId, Quorum, Roster, Weight, two_thirds }
 import ./record { Record }
 import ./titles { Title, Titles, Transfer }
@@ -53,14 +54,6 @@ pub fn record_of(weights: [Weight], checkpoints: [Checkpoint], cast: [Vote]) -> 
   for checkpoint in checkpoints { _ = record.add_checkpoint(checkpoint) }
   for vote in cast { _ = record.add_vote(vote) }
   record
-}
-
-pub data World {
-  weights: List<Weight>,
-  checkpoints: List<Checkpoint>,
-  cast: List<Vote>,
-  root: CheckpointId = chain.genesis,
-  quorum: Quorum = two_thirds,
 }
 
 // A small branching chain, and votes that follow no rule.
@@ -216,12 +209,4 @@ pub fn award_scenario(seed: Int) -> Text {
   }
 
   lines.join("\n")
-}
-
-// Whether one office cast both votes, and `a` is at the same height as `b` or spans it.
-pub fn model_breaks_a_rule(a: Vote, b: Vote) -> Bool {
-  (x, y) = (a.link, b.link)
-  a.office == b.office
-    and ((x != y and x.target.height == y.target.height)
-      or x.source.height < y.source.height < y.target.height < x.target.height)
 }

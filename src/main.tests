@@ -1,16 +1,9 @@
 // These tests run the real main on a simulated machine.
-import codec
 import server/scenarios { CommandResult, run_command }
-import ./chain { CheckpointId, genesis }
 import ./helpers {
-  World, award_scenario, close_scenario, inquiry_scenario, model_breaks_a_rule, random_quorum,
-  random_scenario, with_quorum,
+  award_scenario, close_scenario, inquiry_scenario, random_quorum, random_scenario, with_quorum,
 }
-import ./model { Book }
-import ./offices { OfficeId, Quorum, Weight, two_thirds }
-import ./record { Record }
-import ./titles { Transfer }
-import ./votes { Vote }
+import ./model
 
 const partition: [u8] = embed "../examples/partition.txt"
 const double_sale: [u8] = embed "../examples/double-sale.txt"
@@ -276,244 +269,33 @@ test "a damaged scenario is played or refused, and never crashes" (position: u16
   expect report.render(plan, played, played.audit()).starts_with("Final titles")
 }
 
-// The model below works out what the command should print from the honest offices' records. It
-// shares the simulation with the command, but not the audit, the titles, the settlement or the
-// report.
-data Holding { office: OfficeId, head: CheckpointId, record: Record }
-
-fn holdings_after(input: Str, seed: Int) -> List<Holding> {
-  played = simulation.play(scenario.parse(input), seed, _ => {})
-  played.nodes.map((office, node) => Holding { office, head: node.head, record: node.record })
-}
-
-// What the model carries from one expulsion to the next.
-data Term { weights: List<Weight>, quorum: Quorum, root: CheckpointId, book: Book }
-
-// All that the honest offices have received between them.
-fn model_world(term: Term, holdings: [Holding]) -> World {
-  checkpoints = holdings.flat_map(held => held.record.tree.checkpoints.values())
-  World {
-    weights: term.weights,
-    checkpoints: Set.of(checkpoints).keys(),
-    cast: Set.of(holdings.flat_map(held => held.record.tally.votes.values())).keys(),
-    root: term.root,
-    quorum: term.quorum,
-  }
-}
-
-// Each way to charge the office that cast these votes, and show two of them.
-fn model_charges(cast: [Vote]) -> List<Text> {
-  var charges = List<Text>()
-  for a in cast {
-    for b in cast.filter(other => model_breaks_a_rule(a, other)) {
-      charge = if a.link.target.height == b.link.target.height {
-        "voted twice at height {a.link.target.height}"
-      } else {
-        "cast a vote that spans another of its own"
-      }
-
-      charges.push("{charge}\n{model_line(a)}{model_line(b)}")
-      charges.push("{charge}\n{model_line(b)}{model_line(a)}")
-    }
-  }
-
-  charges
-}
-
-fn model_label(id: CheckpointId) -> Text { "{id.height}:{codec.hex(id.digest[..4])}" }
-
-fn model_line(vote: Vote) -> Text {
-  "    {model_label(vote.link.source)} -> {model_label(vote.link.target)}\n"
-}
-
-fn model_reason(book: Book, award: Transfer) -> Text {
-  if book.objections.has((award.number, :undisputed)) { return "{award.parcel} wasn't disputed" }
-  if book.objections.has((award.number, :early)) { return "it came before the dispute" }
-  "{award.buyer} wasn't a claimant"
-}
-
-// The random scenarios' parcels have names of one length, so they need no padding.
-fn model_title_lines(plan: Scenario, book: Book) -> List<Text> {
-  var lines = book.holders.map((parcel, holders) => {
-    if holders is [owner] {
-      "  {parcel}  {owner}"
-    } else {
-      "  {parcel}  (disputed: {holders.join(", ")})"
-    }
-  })
-
-  for lodging in plan.lodgings {
-    lodged = lodging.transfer
-    if book.done.has(lodged) { continue }
-    (what, why) = if lodged.seller == "" {
-      ("awarded to {lodged.buyer}", model_reason(book, lodged))
-    } else {
-      ("from {lodged.seller} to {lodged.buyer}", "{lodged.seller} wasn't the owner")
-    }
-
-    status = if book.decided.has(lodged.number) { "refused, as {why}" } else { "not final here" }
-    lines.push("  - {lodged.parcel} {what} (line {lodged.number}): {status}")
-  }
-
-  lines
-}
-
-fn expect_titles(sections: [Text], plan: Scenario, term: Term, holdings: [Holding]) {
-  groups = holdings.group_by(held => held.head).values()
-  expect sections.size == groups.size
-  for at, group in groups {
-    names = group.map(held => plan.roster.offices[held.office].name).join(", ")
-    lines = sections[at].lines()
-    expect lines[0] == "Final titles at {names} (checkpoint {model_label(group[0].head)})"
-    for held in group {
-      book = term.book.after(model.history(model_world(term, [held]), held.head))
-      expect lines[1..].join("\n") == model_title_lines(plan, book).join("\n")
-    }
-  }
-}
-
-fn expect_conflict(section: Str, world: World) {
-  conflicts = model.conflicts(world)
-  lowest = conflicts.map(((_, high)) => high.height).min() else {
-    expect section == "No final checkpoints conflict."
-    return
-  }
-
-  expect conflicts.any(((low, high)) => {
-    pair = "{model_label(low)} and {model_label(high)}"
-    high.height == lowest and section == "CONFLICT: {pair} are both final, on different branches."
-  })
-}
-
-// Returns the accused.
-fn expect_evidence(section: Str, plan: Scenario, world: World) -> List<OfficeId> {
-  var accused = List<OfficeId>(), weight = 0
-  for id, office in plan.roster.offices {
-    charges = model_charges(world.cast.filter(vote => vote.office == id))
-    if charges.is_empty() { continue }
-    expect plan.colluders.has(id) and world.weights[id] > 0
-    expect charges.any(charge => {
-      section.contains("\n  {office.name} (weight {office.weight}) {charge}")
-    })
-
-    accused.push(id)
-    weight += office.weight
-  }
-
-  if accused.is_empty() {
-    expect section == "No office is accused.\n"
-  } else {
-    expect section.lines().size == 3 * accused.size + 2
-    expect section.ends_with("hold {weight} of the total weight of {world.weights.sum()}.\n")
-  }
-
-  expect 3 * weight >= world.weights.sum() or model.conflicts(world).is_empty()
-  accused
-}
-
-// Each buyer is a holder afterwards or sold the parcel on, and each new holder was a buyer.
-fn expect_no_sale_lost_or_invented(before: Book, endings: [Book], settled: Book) {
-  sales = endings.flat_map(ending => ending.done[before.done.size..].list())
-  for sale in sales {
-    expect settled.holders[sale.parcel].has(sale.buyer)
-      or sales.any(
-        next => next != sale and next.parcel == sale.parcel and next.seller == sale.buyer
-      )
-  }
-
-  for parcel, holders in settled.holders {
-    expect holders == before.holders[parcel]
-      or holders.all(holder => sales.any(sale => sale.parcel == parcel and sale.buyer == holder))
-  }
-}
-
-// Checks the block of the inquiry that follows these lines, and makes its expulsion, if any.
-fn expect_inquiry(section: Str, earlier: [Str], seed: Int, edit term: Term) {
-  input = earlier.join("\n")
-  plan = scenario.parse(input)
-  world = model_world(term, holdings_after(input, seed))
-  lines = section.lines()
-  end = lines.find_where(line => line.starts_with("Expelled")) else lines.size
-  expect lines[0] == "Inquiry at line {earlier.size + 1}"
-  expect_conflict(lines[1], world)
-  accused = expect_evidence("{lines[2..end].join("\n")}\n", plan, world)
-  if accused.is_empty() {
-    expect lines.size == 3
-    return
-  }
-
-  endings = term.book.after_each_final_history(world)
-  settled = term.book.settled(endings, line: earlier.size + 1)
-  expect_no_sale_lost_or_invented(term.book, endings, settled)
-  term.book = settled
-  term.root.height = plan.steps.sum(step => if step is :rounds(count) { count } else { 0 })
-  for office in accused { term.weights[office] = 0 }
-
-  names = accused.map(office => plan.roster.offices[office].name).join(", ")
-  var expected = "Expelled: {names}. The total weight is now {term.weights.sum()}."
-  for parcel, holders in term.book.holders {
-    if holders.size > 1 { expected.add("\nDisputed: {parcel} ({holders.join(", ")})") }
-  }
-
-  expect lines[end..].join("\n") == expected
-}
-
-// The model is told the quorum, so that it doesn't depend on how that line is read.
-fn expect_model_report(input: Str, seed: Int, quorum: Quorum = two_thirds) {
-  plan = scenario.parse(input)
-  ran = run_command("--seed={seed}", input)
-  var sections: List<Text> = ran.stdout.split_text("\n\n").map(section => "{section}")
-  var term = Term {
-    weights: plan.roster.offices.map(office => office.weight),
-    quorum,
-    root: genesis,
-    book: Book { holders: Map.of(plan.owners.keys(), parcel => (parcel, ["p0"])) },
-  }
-
-  lines = input.lines()
-  for at, line in lines {
-    if line == "inquiry" {
-      expect_inquiry(sections.remove(0), lines[..at], seed, edit term)
-    }
-  }
-
-  holdings = holdings_after(input, seed)
-  world = model_world(term, holdings)
-  expect_titles(sections[..sections.size - 2], plan, term, holdings)
-  expect_conflict(sections[sections.size - 2], world)
-  _ = expect_evidence(sections[sections.size - 1], plan, world)
-
-  // Every line that says whether there's a conflict has been checked by now.
-  expect ran.exit_code == if ran.stdout.contains("\nCONFLICT: ") { 1 } else { 0 }
-}
-
 test "the command prints what the model does, for any scenario" (seed: Int) with scenarios {
-  with_tool(() => expect_model_report(random_scenario(seed), seed))
+  with_tool(() => model.expect_report(random_scenario(seed), seed))
 }
 
 // simulation.tests shows that these seeds reach conflicts, and offenses of both kinds.
 test "the command prints what the model does, for scenarios that are known to vary" with scenarios {
-  with_tool(() => for seed in 0..300 { expect_model_report(random_scenario(seed), seed) })
+  with_tool(() => for seed in 0..300 { model.expect_report(random_scenario(seed), seed) })
 }
 
 test "the command prints what the model does, when the last votes are lost" with scenarios {
-  with_tool(() => for seed in 0..300 { expect_model_report(close_scenario(seed), seed) })
+  with_tool(() => for seed in 0..300 { model.expect_report(close_scenario(seed), seed) })
 }
 
 test "the command prints what the model does, with inquiries and awards" (seed: Int)
     with scenarios {
-  with_tool(() => expect_model_report(inquiry_scenario(seed), seed))
+  with_tool(() => model.expect_report(inquiry_scenario(seed), seed))
 }
 
 // simulation.tests shows that these seeds reach repeated conflicts, disputes and awards.
 test "the command prints what the model does, for inquiries that are known to vary" with scenarios {
-  with_tool(() => for seed in 0..200 { expect_model_report(inquiry_scenario(seed), seed) })
+  with_tool(() => for seed in 0..200 { model.expect_report(inquiry_scenario(seed), seed) })
 }
 
 fn expect_model_reports_under_quorum(seed: Int) {
   quorum = random_quorum(seed)
   for input in [random_scenario(seed), inquiry_scenario(seed, ratio: 10)] {
-    expect_model_report(with_quorum(quorum, input), seed, quorum)
+    model.expect_report(with_quorum(quorum, input), seed, quorum)
   }
 }
 
@@ -528,7 +310,7 @@ test "the command prints what the model does, for quorums that are known to vary
 
 test "the command prints what the model does, with early and rival awards" (seed: Int)
     with scenarios {
-  with_tool(() => expect_model_report(award_scenario(seed), seed))
+  with_tool(() => model.expect_report(award_scenario(seed), seed))
 }
 
 // This goes by the disputes that the inquiries list, and not by the model.
