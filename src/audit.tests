@@ -1,6 +1,7 @@
 import random
+import ./builders { branch, record_of, roster_of, votes_for }
 import ./chain { Checkpoint, genesis }
-import ./helpers { branch, free_for_all, record_of, roster_of, votes_for }
+import ./generators { free_for_all }
 import ./model { World }
 
 // A record of three equal offices, in which these voters have made `id` final by way of `child`.

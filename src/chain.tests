@@ -1,5 +1,5 @@
 import random
-import ./helpers { branch, sale, tree_of }
+import ./builders { branch, sale, tree_of }
 
 test "a checkpoint descends from its own branch only" {
   left = branch(genesis, 3, proposer: 0)

@@ -1,4 +1,4 @@
-import ./helpers { key_of, link_at }
+import ./builders { key_of, link_at }
 
 test "the colluders on a side back every link, until they're expelled" {
   var colluders = Colluders()

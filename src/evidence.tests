@@ -1,5 +1,5 @@
+import ./builders { key_of, link_at, record_of, roster_of }
 import ./combined { combine }
-import ./helpers { key_of, link_at, record_of, roster_of }
 
 // Each list has the votes in one record, of three offices with equal weights.
 fn accused_by(lists: [List<Vote>]) -> Map<OfficeId, Accusation> {

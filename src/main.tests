@@ -1,6 +1,6 @@
 // These tests run the real main on a simulated machine.
 import server/scenarios { CommandResult, run_command }
-import ./helpers {
+import ./generators {
   award_scenario, close_scenario, inquiry_scenario, random_quorum, random_scenario, with_quorum,
 }
 import ./model

@@ -1,6 +1,7 @@
 import random
+import ./builders { branch, key_of, mill, roster_of, sale, votes_for }
 import ./chain { genesis }
-import ./helpers { branch, free_for_all, key_of, mill, roster_of, sale, votes_for }
+import ./generators { free_for_all }
 
 // The first of three equal offices.
 fn first_office() -> Node { Node(roster_of([1, 1, 1]), key_of(0)) }

@@ -1,4 +1,4 @@
-import ./helpers { roster_of }
+import ./builders { roster_of }
 
 test "exactly two-thirds is enough, and nothing is rounded" {
   expect roster_of([1, 1, 1]).is_quorum(2)

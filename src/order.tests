@@ -1,7 +1,6 @@
 // The transfers of one parcel that one office takes are decided in the order of their lines.
-import random
 import server/scenarios { CommandResult, run_command }
-import ./helpers { inquiry_scenario, random_partition }
+import ./generators { inquiry_scenario, line_of_sales }
 import ./main
 import ./scenario
 import ./simulation
@@ -214,27 +213,6 @@ test "sales at different offices can be decided out of order, and one lodged twi
 
     """
   with_tool(() => { expect run_command("", input) == CommandResult { stdout } })
-}
-
-// The mill goes from p0 to p8 by eight sales at one office, while the network keeps changing.
-fn line_of_sales(seed: Int, has_colluder: Bool) -> Text {
-  var rng = random.new(seed), lines: List<Text> = ["parcel mill p0"]
-  is_colluder = [false, false, false, has_colluder]
-  for office, colludes in is_colluder {
-    lines.push("{if colludes { "colluder" } else { "office" }} o{office} {rng.between(1, 5)}")
-  }
-
-  home = rng.below(3)
-  for seller in 0..8 {
-    lines.push(if rng.chance(0.5) { random_partition(edit rng, is_colluder) } else { "heal" })
-    lines.push("loss {[0, 0, 20, 60, 100][rng.below(5)]}")
-    lines.push("transfer mill from p{seller} to p{seller + 1} at o{home}")
-    if rng.chance(0.5) { lines.push(random_partition(edit rng, is_colluder)) }
-    lines.push("rounds {rng.below(3)}")
-    if rng.chance(0.2) { lines.push("inquiry") }
-  }
-
-  lines.join("\n")
 }
 
 test "a line of good sales at one office reaches its last buyer, whatever the network does" (

@@ -1,6 +1,6 @@
 import random
+import ./builders { sale, tree_of }
 import ./chain { Checkpoint, genesis }
-import ./helpers { sale, tree_of }
 
 fn empty_pool() -> Pool { Pool(genesis, Frozen.of(Set())) }
 

@@ -1,6 +1,6 @@
 // A scenario's own quorum, through the real main on a simulated machine.
 import server/scenarios { CommandResult, run_command }
-import ./helpers { inquiry_scenario, random_scenario }
+import ./generators { inquiry_scenario, random_scenario }
 import ./main
 
 fn with_tool(scene: fn()) { scenarios.run(main.main, autostart: false, scene) }

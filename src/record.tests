@@ -1,6 +1,7 @@
 import random
+import ./builders { branch, record_of, roster_of, sale, votes_for }
 import ./chain { genesis }
-import ./helpers { branch, free_for_all, record_of, roster_of, sale, votes_for }
+import ./generators { free_for_all }
 import ./model
 
 test "a checkpoint is final once its direct child is justified from it" {

@@ -1,4 +1,4 @@
-import ./helpers { award, mill, sale }
+import ./builders { award, mill, sale }
 
 // Ada owns the mill at first, and the inquiry is at line 9.
 fn settled(histories: [List<Transfer>]) -> Titles {

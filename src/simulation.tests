@@ -1,5 +1,5 @@
 import ./chain { genesis }
-import ./helpers { inquiry_scenario, random_quorum, random_scenario, with_quorum }
+import ./generators { inquiry_scenario, random_quorum, random_scenario, with_quorum }
 import ./titles { Transfer }
 
 data Ending { scenario: Scenario, simulation: Simulation, audit: Audit }

@@ -1,4 +1,4 @@
-import ./helpers { key_of, link_at, roster_of }
+import ./builders { key_of, link_at, roster_of }
 
 test "support is counted by weight, for each link apart" {
   var tally = Tally(roster_of([3, 1, 1, 1]))

@@ -1,4 +1,4 @@
-import ./helpers { award, mill, sale }
+import ./builders { award, mill, sale }
 
 // Ada owns the mill at first.
 fn after(transfers: [Transfer]) -> Titles { replay(mill(:owned("ada")), transfers) }

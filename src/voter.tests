@@ -1,4 +1,4 @@
-import ./helpers { key_of, link_at }
+import ./builders { key_of, link_at }
 
 test "a voter refuses a second vote at a height, and a span in either direction" {
   var voter = Voter(key_of(0))

@@ -1,4 +1,4 @@
-import ./helpers { link_at }
+import ./builders { link_at }
 
 test "two different votes at one height are an offense" {
   expect offense(link_at(0, 2), link_at(0, 2, fork: 1)) == :double_vote

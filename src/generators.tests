@@ -1,60 +1,10 @@
-// Helpers that several test files share.
+// Draws the tests' random inputs: chains with their votes, quorums and whole scenarios.
 import random
-import ./chain { Checkpoint, CheckpointId, Tree }
+import ./builders { votes_for }
+import ./chain { Checkpoint, CheckpointId }
 import ./model { World }
-import ./offices { Office, OfficeId, Quorum, Roster, Weight, two_thirds }
-import ./record { Record }
-import ./titles { Title, Titles, Transfer }
-import ./votes { Link, SigningKey, Vote }
-
-// The offices are named o0, o1 and so on.
-pub fn roster_of(weights: [Weight], quorum: Quorum = two_thirds) -> Roster {
-  var roster = Roster()
-  roster.set_quorum(quorum)
-  for id, weight in weights { roster.add(Office { name: "o{id}", weight }) }
-  roster
-}
-
-// A line of empty checkpoints above `root`. Each proposer makes a different line.
-pub fn branch(root: CheckpointId, length: Size, proposer: OfficeId = 0) -> List<Checkpoint> {
-  var line = List<Checkpoint>()
-  for _ in 0..length {
-    line.push(Checkpoint(line.last()?.id else root, proposer, []))
-  }
-
-  line
-}
-
-pub fn tree_of(checkpoints: [Checkpoint]) -> Tree {
-  var tree = Tree(chain.genesis)
-  for checkpoint in checkpoints { tree.add(checkpoint) }
-  tree
-}
-
-// A link between made-up checkpoints at these heights. Each fork has different checkpoints.
-pub fn link_at(source: Size, target: Size, fork: u8 = 0) -> Link {
-  Link {
-    source: CheckpointId { height: source, digest: [fork; 32] },
-    target: CheckpointId { height: target, digest: [fork; 32] },
-  }
-}
-
-pub fn key_of(office: OfficeId) -> SigningKey {
-  var keys = votes.issue_keys(office + 1)
-  keys.remove(office)
-}
-
-// The votes of these offices for one link.
-pub fn votes_for(voters: [OfficeId], source: CheckpointId, target: CheckpointId) -> List<Vote> {
-  voters.map(office => key_of(office).sign(Link { source, target }))
-}
-
-pub fn record_of(weights: [Weight], checkpoints: [Checkpoint], cast: [Vote]) -> Record {
-  var record = Record(roster_of(weights))
-  for checkpoint in checkpoints { _ = record.add_checkpoint(checkpoint) }
-  for vote in cast { _ = record.add_vote(vote) }
-  record
-}
+import ./offices { Quorum, Weight }
+import ./votes { Vote }
 
 // A small branching chain, and votes that follow no rule.
 pub fn free_for_all(edit rng: random.Rng) -> World {
@@ -81,16 +31,6 @@ pub fn free_for_all(edit rng: random.Rng) -> World {
   World { weights, checkpoints, cast }
 }
 
-// A sale of the parcel "mill".
-pub fn sale(number: Int, seller: Str, buyer: Str) -> Transfer {
-  Transfer { number, parcel: "mill", seller, buyer }
-}
-
-pub fn award(number: Int, claimant: Str) -> Transfer { sale(number, "", claimant) }
-
-// Titles with no parcel but the mill, and nothing decided.
-pub fn mill(take title: Title) -> Titles { Titles { owners: Map.of_pairs([("mill", title)]) } }
-
 // The denominator is small, so that a side often holds exactly the quorum.
 pub fn random_quorum(seed: Int) -> Quorum {
   var rng = random.new(~seed)  // The scenario is drawn from the seed itself.
@@ -102,7 +42,7 @@ pub fn with_quorum(quorum: Quorum, scenario: Str) -> Text {
   "quorum {quorum.numerator}/{quorum.denominator}\n{scenario}"
 }
 
-pub fn random_partition(edit rng: random.Rng, is_colluder: [Bool]) -> Text {
+fn random_partition(edit rng: random.Rng, is_colluder: [Bool]) -> Text {
   var sides = List<Text>.filled(rng.between(2, 3), "")
   for office, colludes in is_colluder {
     home = rng.below(sides.size)
@@ -206,6 +146,27 @@ pub fn award_scenario(seed: Int) -> Text {
 
       lines.push(ending)
     }
+  }
+
+  lines.join("\n")
+}
+
+// The mill goes from p0 to p8 by eight sales at one office, while the network keeps changing.
+pub fn line_of_sales(seed: Int, has_colluder: Bool) -> Text {
+  var rng = random.new(seed), lines: List<Text> = ["parcel mill p0"]
+  is_colluder = [false, false, false, has_colluder]
+  for office, colludes in is_colluder {
+    lines.push("{if colludes { "colluder" } else { "office" }} o{office} {rng.between(1, 5)}")
+  }
+
+  home = rng.below(3)
+  for seller in 0..8 {
+    lines.push(if rng.chance(0.5) { random_partition(edit rng, is_colluder) } else { "heal" })
+    lines.push("loss {[0, 0, 20, 60, 100][rng.below(5)]}")
+    lines.push("transfer mill from p{seller} to p{seller + 1} at o{home}")
+    if rng.chance(0.5) { lines.push(random_partition(edit rng, is_colluder)) }
+    lines.push("rounds {rng.below(3)}")
+    if rng.chance(0.2) { lines.push("inquiry") }
   }
 
   lines.join("\n")
