@@ -1,10 +1,8 @@
 // Inquiries and awards, through the real main on a simulated machine.
 import server/scenarios { CommandResult, run_command }
-import ./main
+import ./tool { refusal, with_tool }
 
 const award_example: [u8] = embed "../examples/award.txt"
-
-fn with_tool(scene: fn()) { scenarios.run(main.main, autostart: false, scene) }
 
 test "an inquiry expels the culprits, and a disputed parcel can't be sold" with scenarios {
   input = """
@@ -563,9 +561,8 @@ test "an inquiry settles a history that only the combined records make final" wi
 
 test "a bad award after an inquiry prints nothing but the mistake" with scenarios {
   input = "office north 1\nparcel mill ada\ninquiry\naward barn to bo at north"
-  stderr = "finality: line 4: there's no parcel named barn\n"
   with_tool(() => {
-    expect run_command("", input) == CommandResult { exit_code: 2, stderr }
+    expect run_command("", input) == refusal("line 4: there's no parcel named barn")
   })
 }
 

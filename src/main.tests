@@ -4,14 +4,11 @@ import ./generators {
   award_scenario, close_scenario, inquiry_scenario, random_quorum, random_scenario, with_quorum,
 }
 import ./model
+import ./tool { refusal, with_tool }
 
 const partition: [u8] = embed "../examples/partition.txt"
 const double_sale: [u8] = embed "../examples/double-sale.txt"
 const rewrite: [u8] = embed "../examples/rewrite.txt"
-
-fn with_tool(scene: fn()) {
-  scenarios.run(main, autostart: false, files: [("partition.txt", partition)], scene)
-}
 
 test "a partition of honest offices ends in one set of titles" with scenarios {
   stdout = """
@@ -25,7 +22,7 @@ test "a partition of honest offices ends in one set of titles" with scenarios {
     No office is accused.
 
     """
-  with_tool(() => {
+  with_tool(files: [("partition.txt", partition)], () => {
     expect run_command("partition.txt") == CommandResult { stdout }
   })
 }
@@ -199,10 +196,6 @@ test "a seed repeats its run, and another seed loses other messages" with scenar
     expect run_command("--seed 7", input) == run_command("--seed 7", input)
     expect run_command("--seed 7", input) != run_command("--seed 8", input)
   })
-}
-
-fn refusal(message: Str) -> CommandResult {
-  CommandResult { exit_code: 2, stderr: "finality: {message}\n" }
 }
 
 test "bad input exits with 2, and prints no titles" with scenarios {

@@ -1,12 +1,10 @@
 // The transfers of one parcel that one office takes are decided in the order of their lines.
 import server/scenarios { CommandResult, run_command }
 import ./generators { inquiry_scenario, line_of_sales }
-import ./main
 import ./scenario
 import ./simulation
 import ./titles { Transfer }
-
-fn with_tool(scene: fn()) { scenarios.run(main.main, autostart: false, scene) }
+import ./tool { with_tool }
 
 test "a sale waits for an earlier one that a partition holds back" with scenarios {
   input = """

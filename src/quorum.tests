@@ -1,9 +1,7 @@
 // A scenario's own quorum, through the real main on a simulated machine.
 import server/scenarios { CommandResult, run_command }
 import ./generators { inquiry_scenario, random_scenario }
-import ./main
-
-fn with_tool(scene: fn()) { scenarios.run(main.main, autostart: false, scene) }
+import ./tool { refusal, with_tool }
 
 test "two of three offices fall short of three-quarters" with scenarios {
   input = """
@@ -197,25 +195,14 @@ test "nothing is rounded, however large the weights" with scenarios {
   })
 }
 
-fn expect_refusal(input: Str, message: Str) {
-  expect run_command("--trace", input)
-    == CommandResult { exit_code: 2, stderr: "finality: {message}\n" }
-}
-
 test "a quorum that's too large, repeated or late is bad input" with scenarios {
   with_tool(() => {
-    expect_refusal(
-      "office north 1\nquorum 5/4\nrounds 1\n",
-      "line 2: a quorum can't be more than the whole",
-    )
-    expect_refusal(
-      "quorum 3/4\noffice north 1\nquorum 3/4\nrounds 1\n",
-      "line 3: there's already a quorum",
-    )
-    expect_refusal(
-      "office north 1\nparcel mill ada\nrounds 1\nquorum 3/4\n",
-      "line 4: the quorum has to come before the first step",
-    )
+    expect run_command("--trace", input: "office north 1\nquorum 5/4\nrounds 1\n")
+      == refusal("line 2: a quorum can't be more than the whole")
+    expect run_command("--trace", input: "quorum 3/4\noffice north 1\nquorum 3/4\nrounds 1\n")
+      == refusal("line 3: there's already a quorum")
+    expect run_command("--trace", input: "office north 1\nparcel mill ada\nrounds 1\nquorum 3/4\n")
+      == refusal("line 4: the quorum has to come before the first step")
   })
 }
 
@@ -230,7 +217,10 @@ test "a quorum under which a conflict could name less than a third is bad input"
     rounds 2
     """
   why = "a conflict could name less than a third of the weight"
-  with_tool(() => expect_refusal(input, "line 4: a quorum has to be at least 2/3, or {why}"))
+  with_tool(() => {
+    expect run_command("--trace", input)
+      == refusal("line 4: a quorum has to be at least 2/3, or {why}")
+  })
 }
 
 test "a quorum of two-thirds gives the same answer as a blank line" (seed: Int) with scenarios {

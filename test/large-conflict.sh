@@ -1,5 +1,5 @@
 #!/bin/sh
-# Runs the built program, $PROGRAM, on a long scenario with many offices.
+# A conflict among many offices and parcels has to be reported in full, and then settled.
 set -eu
 
 # Thirty offices, of which ten collude, sell 2,000 parcels once honestly and then on both sides of a
