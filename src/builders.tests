@@ -56,10 +56,12 @@ pub fn record_of(weights: [Weight], checkpoints: [Checkpoint], cast: [Vote]) -> 
 
 // A sale of the parcel "mill".
 pub fn sale(number: Int, seller: Str, buyer: Str) -> Transfer {
-  Transfer { number, parcel: "mill", seller, buyer }
+  Transfer { number, parcel: "mill", kind: :sale(seller), buyer }
 }
 
-pub fn award(number: Int, claimant: Str) -> Transfer { sale(number, "", claimant) }
+pub fn award(number: Int, claimant: Str) -> Transfer {
+  Transfer { number, parcel: "mill", kind: :award, buyer: claimant }
+}
 
 // Titles with no parcel but the mill, and nothing decided.
 pub fn mill(take title: Title) -> Titles { Titles { owners: Map.of_pairs([("mill", title)]) } }

@@ -6,6 +6,7 @@ import ./offices { OfficeId }
 import ./titles { Transfer }
 
 // Names a checkpoint. The height is part of the name, so a vote can be judged without its chain.
+// The fields' names and order go into each child's hash.
 pub data CheckpointId is Json { height: Size, digest: [u8; 32] }
 
 // The root of a chain has no batch, and is final from the start. Each expulsion makes a new one.
@@ -46,9 +47,23 @@ pub fn Checkpoint.new(
   proposer: OfficeId,
   take batch: List<Transfer>,
 ) -> Checkpoint {
-  digest = sha256.sha256(json.encode((parent, proposer, batch)))
+  digest = sha256.sha256(json.encode((parent, proposer, batch.map(transfer => hashed(transfer)))))
   id = CheckpointId { height: parent.height + 1, digest }
   Checkpoint { id, parent, proposer, batch: Frozen.of(batch) }
+}
+
+// A transfer as it's written for a hash. Renaming or reordering these fields changes the hash of
+// every batch, and with it the reports, and which branch wins a tie.
+data HashedTransfer is Json { number: Int, parcel: Str, seller: Str, buyer: Str }
+
+// An award is written with an empty seller, which no sale can have.
+fn hashed(transfer: Transfer) -> HashedTransfer {
+  seller: Str = match transfer.kind {
+    :sale(name) => name
+    :award => ""
+  }
+
+  HashedTransfer { number: transfer.number, parcel: transfer.parcel, seller, buyer: transfer.buyer }
 }
 
 // The checkpoints that one office has received. They may arrive in any order, so a parent may be

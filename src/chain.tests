@@ -1,5 +1,5 @@
 import random
-import ./builders { branch, sale, tree_of }
+import ./builders { award, branch, sale, tree_of }
 
 test "a checkpoint descends from its own branch only" {
   left = branch(genesis, 3, proposer: 0)
@@ -65,6 +65,16 @@ test "checkpoints that are shown together have different labels, wherever they d
 test "different batches have different ids" (first: List<Transfer>, second: List<Transfer>) {
   expect (Checkpoint(genesis, 0, first).id == Checkpoint(genesis, 0, second).id)
     == (first == second)
+}
+
+test "a checkpoint's hash is of exactly this text" {
+  text = concat([
+    `[{"height":0,"digest":"AAAAAAAAAAAAAAAAAAAAAAAAAAAAAAAAAAAAAAAAAAA="},3,[`,
+    `{"number":7,"parcel":"mill","seller":"ada","buyer":"bo"},`,
+    `{"number":8,"parcel":"mill","seller":"","buyer":"cy"}]]`,
+  ])
+  expect Checkpoint(genesis, 3, [sale(7, "ada", "bo"), award(8, "cy")]).id.digest
+    == sha256.sha256(text)
 }
 
 // The audit's proof supposes this.

@@ -317,7 +317,7 @@ test "an award only ends a dispute that the court could see, and no refusal beli
   expulsions = played.inquiries.filter(held => not held.findings.accusations.is_empty())
   for lodging in plan.lodgings {
     award = lodging.transfer
-    if not award.is_award() { continue }
+    if award.kind is not :award { continue }
     listed = expulsions.last_where(held => held.line < award.number)?.disputes else []
     seen = listed.filter(dispute => dispute.parcel == award.parcel)
     is_for_claimant = seen.any(dispute => dispute.claimants.has(award.buyer))

@@ -102,10 +102,16 @@ fn Book.after(self, transfers: [Transfer]) -> Book {
   for transfer in transfers {
     if book.decided.has(transfer.number) { panic("a transfer came up to be decided again") }
     book.decided.add(transfer.number)
-    objections = if transfer.seller == "" { book.objections_to(transfer) } else { [] }
-    for objection in objections { book.objections.add((transfer.number, objection)) }
-    is_good_award = transfer.seller == "" and objections.is_empty()
-    if is_good_award or book.holders[transfer.parcel] == [transfer.seller] {
+    takes_effect = match transfer.kind {
+      :sale(seller) => book.holders[transfer.parcel] == [seller]
+      :award => {
+        objections = book.objections_to(transfer)
+        for objection in objections { book.objections.add((transfer.number, objection)) }
+        objections.is_empty()
+      }
+    }
+
+    if takes_effect {
       book.holders[transfer.parcel] = [transfer.buyer]
       book.done.push(transfer)
     }
@@ -208,10 +214,9 @@ fn title_lines(plan: Scenario, book: Book) -> List<Text> {
   for lodging in plan.lodgings {
     lodged = lodging.transfer
     if book.done.has(lodged) { continue }
-    (what, why) = if lodged.seller == "" {
-      ("awarded to {lodged.buyer}", reason_against(book, lodged))
-    } else {
-      ("from {lodged.seller} to {lodged.buyer}", "{lodged.seller} wasn't the owner")
+    (what, why) = match lodged.kind {
+      :sale(seller) => ("from {seller} to {lodged.buyer}", "{seller} wasn't the owner")
+      :award => ("awarded to {lodged.buyer}", reason_against(book, lodged))
     }
 
     status = if book.decided.has(lodged.number) { "refused, as {why}" } else { "not final here" }
@@ -280,7 +285,7 @@ fn expect_no_sale_lost_or_invented(before: Book, endings: [Book], settled: Book)
   for sale in sales {
     expect settled.holders[sale.parcel].has(sale.buyer)
       or sales.any(
-        next => next != sale and next.parcel == sale.parcel and next.seller == sale.buyer
+        next => next != sale and next.parcel == sale.parcel and next.kind == :sale(sale.buyer)
       )
   }
 

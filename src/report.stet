@@ -109,7 +109,10 @@ fn unapplied_lines(scenario: Scenario, titles: Titles) -> Text {
 
 fn reason_text(reason: Refusal, transfer: Transfer) -> Text {
   match reason {
-    :not_owner => "{transfer.seller} wasn't the owner"
+    :not_owner => {
+      :sale(seller) = transfer.kind else panic("only a sale is refused for its seller")
+      "{seller} wasn't the owner"
+    }
     :not_disputed => "{transfer.parcel} wasn't disputed"
     :too_early => "it came before the dispute"
     :not_claimant => "{transfer.buyer} wasn't a claimant"
@@ -117,8 +120,10 @@ fn reason_text(reason: Refusal, transfer: Transfer) -> Text {
 }
 
 fn describe(transfer: Transfer) -> Text {
-  if transfer.is_award() { return "{transfer.parcel} awarded to {transfer.buyer}" }
-  "{transfer.parcel} from {transfer.seller} to {transfer.buyer}"
+  match transfer.kind {
+    :sale(seller) => "{transfer.parcel} from {seller} to {transfer.buyer}"
+    :award => "{transfer.parcel} awarded to {transfer.buyer}"
+  }
 }
 
 fn conflict_section(audit: Audit, shown: Set<CheckpointId>) -> Text {

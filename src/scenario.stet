@@ -166,9 +166,9 @@ fn read_quorum(share: Str) -> Quorum {
 fn Scenario.read_step(edit self, words: [Str], number: Int) -> Step {
   match words {
     ["transfer", parcel, "from", seller, "to", buyer, "at", name] =>
-      @read_lodging(name, Transfer { number, parcel, seller, buyer })
+      @read_lodging(name, Transfer { number, parcel, kind: :sale(seller), buyer })
     ["award", parcel, "to", buyer, "at", name] =>
-      @read_lodging(name, Transfer { number, parcel, seller: "", buyer })
+      @read_lodging(name, Transfer { number, parcel, kind: :award, buyer })
     ["partition", _, ..] => :partition(@read_sides(words[1..]))
     ["heal"] => :partition([@everyone()])
     ["loss", percent] => :loss(read_number(percent, "a loss", 0, 100))
@@ -182,7 +182,7 @@ fn Scenario.read_lodging(edit self, name: Str, take transfer: Transfer) -> Step 
   office = @find_office(name)
   if @colluders.has(office) { fail mistake("{name} is a colluder, and takes no transfers") }
   if not @owners.has(transfer.parcel) { fail mistake("there's no parcel named {transfer.parcel}") }
-  if not transfer.is_award() { @add_person(transfer.seller, transfer.number) }
+  if transfer.kind is :sale(seller) { @add_person(seller, transfer.number) }
   @add_person(transfer.buyer, transfer.number)
 
   queue = (office, transfer.parcel)

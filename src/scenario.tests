@@ -19,8 +19,8 @@ test "every kind of line is read, and comments are skipped" {
   )
   expect scenario.roster.total == 6 and scenario.honest_offices() == [0, 2]
   expect scenario.owners["lot#4"] == :owned("ada")
-  sale = Transfer { number: 7, parcel: "lot#4", seller: "ada", buyer: "bo" }
-  award = Transfer { number: 13, parcel: "lot#4", seller: "", buyer: "cy" }
+  sale = Transfer { number: 7, parcel: "lot#4", kind: :sale("ada"), buyer: "bo" }
+  award = Transfer { number: 13, parcel: "lot#4", kind: :award, buyer: "cy" }
   expect scenario.lodgings == [Lodging { transfer: sale }, Lodging { transfer: award }]
   expect [7, 8, 13, 14].map(line => scenario.lodged_before(line).size) == [0, 1, 1, 2]
   expect scenario.steps == [

@@ -6,7 +6,7 @@ import ./combined
 import ./offices { Roster }
 import ./record { Record, are_final_histories }
 import ./titles {
-  Outcome, Title, Titles, Transfer, deeds_after, has_award, is_holder, outcome_after,
+  Outcome, Title, Titles, Transfer, deeds_after, has_award, is_holder, is_sale_by, outcome_after,
 }
 
 // Settles the histories that these records make final between them. `line` is that of the inquiry,
@@ -157,7 +157,7 @@ spec fn loses_no_sale(
 }
 
 spec fn is_sold_on(deeds: [Transfer], deed: Transfer) -> Bool {
-  any at in 1..deeds.size { deeds[at - 1] == deed and deeds[at].seller == deed.buyer }
+  any at in 1..deeds.size { deeds[at - 1] == deed and is_sale_by(deeds[at], deed.buyer) }
 }
 
 // A transfer is done if it took effect anywhere, and is undecided only if it is everywhere.

@@ -191,7 +191,7 @@ test "the random inquiries reach repeated conflicts, disputes and awards that ta
     if inquiries.count(inquiry => inquiry.findings.conflict is not none) > 1 { repeats += 1 }
     if inquiries.any(inquiry => not inquiry.disputes.is_empty()) { disputes += 1 }
     awards += ending.scenario.lodgings.count(lodging => {
-      lodging.transfer.is_award() and outcomes.get(lodging.transfer.number) == :applied
+      lodging.transfer.kind is :award and outcomes.get(lodging.transfer.number) == :applied
     })
   }
 

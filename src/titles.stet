@@ -1,11 +1,17 @@
 // Who owns each parcel, and how a transfer changes that.
-import json { Json }
 
-// `number` is its line, which tells apart two sales of one parcel between the same people. A
-// court's award has an empty seller.
-pub data Transfer is Json { number: Int, parcel: Text, seller: Text, buyer: Text }
+pub type Seller = Text where it.size > 0
 
-pub fn Transfer.is_award(self) -> Bool { @seller == "" }
+// A parcel is sold by its owner, or awarded by a court, which needs no seller.
+pub type Kind = sale(seller: Seller) | award
+
+// `number` is its line, which tells apart two sales of one parcel between the same people. What
+// goes into a batch's hash is chain.stet's HashedTransfer.
+pub data Transfer { number: Int, parcel: Text, kind: Kind, buyer: Text }
+
+pub spec fn is_sale_by(transfer: Transfer, person: Text) -> Bool {
+  transfer.kind is :sale(seller) and seller == person
+}
 
 // `since` is the line of the inquiry that opened the dispute.
 pub type Title = owned(Text) | disputed(claimants: List<Text>, since: Int)
@@ -21,12 +27,11 @@ pub spec fn is_holder(title: Title?, person: Text) -> Bool {
 
 // A sale has to be by the owner, and an award has to follow a dispute and be to a claimant.
 pub spec fn is_allowed(title: Title?, transfer: Transfer) -> Bool {
-  if transfer.seller == "" {
-    title is some(:disputed(claimants, since))
+  match transfer.kind {
+    :sale(seller) => title is some(:owned(owner)) and owner == seller
+    :award => title is some(:disputed(claimants, since))
       and transfer.number > since
       and claimants.has(transfer.buyer)
-  } else {
-    title is some(:owned(owner)) and owner == transfer.seller
   }
 }
 
@@ -39,9 +44,7 @@ pub table Refusal | rank: Int {
 }
 
 spec fn is_true_of(reason: Refusal, title: Title?, transfer: Transfer) -> Bool {
-  if transfer.seller != "" {
-    return reason == :not_owner and title != Title.owned(transfer.seller)
-  }
+  if transfer.kind is :sale(seller) { return reason == :not_owner and title != Title.owned(seller) }
 
   match reason {
     :not_owner => false
@@ -78,8 +81,8 @@ fn decide(title: read Title?, transfer: Transfer) -> Outcome {
     }
   }
 
-  if not transfer.is_award() {
-    is_owner = title is some(:owned(owner)) and owner == transfer.seller
+  if transfer.kind is :sale(seller) {
+    is_owner = title is some(:owned(owner)) and owner == seller
     return if is_owner { :applied } else { :refused(:not_owner) }
   }
 
@@ -163,7 +166,7 @@ pub spec fn follows_from(titles: Titles, opening: Titles, history: [Transfer]) -
 pub spec fn has_award(history: [Transfer], parcel: Text, claimants: [Text], since: Int) -> Bool {
   any award in history {
     award.parcel == parcel
-      and award.seller == ""
+      and award.kind is :award
       and award.number > since
       and claimants.has(award.buyer)
   }
@@ -198,7 +201,7 @@ pub fn replay(opening: Titles, transfers: [Transfer]) -> Titles {
 pub spec fn deeds_after(opening: Titles, history: [Transfer], parcel: Text) -> [Transfer] {
   // They lead from the opening title to the closing one, and each buyer is the next seller.
   claim if result.first() is some(deed) { is_allowed(opening.owners.get(parcel), deed) }
-  claim every at in 1..result.size { result[at].seller == result[at - 1].buyer }
+  claim every at in 1..result.size { is_sale_by(result[at], result[at - 1].buyer) }
   claim title_after(opening, history, parcel)
     == if result.last() is some(deed) {
       Title.owned(deed.buyer)

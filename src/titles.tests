@@ -27,7 +27,7 @@ test "an old transfer can't be used again once the seller has the parcel back" {
 }
 
 test "a transfer can't create a parcel" {
-  titles = after([Transfer { number: 1, parcel: "moon", seller: "ada", buyer: "bo" }])
+  titles = after([Transfer { number: 1, parcel: "moon", kind: :sale("ada"), buyer: "bo" }])
   expect titles.owners.keys() == ["mill"]
   expect titles.outcomes[1] == :refused(:not_owner)
 }
