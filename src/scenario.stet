@@ -1,10 +1,10 @@
 // Reads a scenario: the offices, parcels and quorum, and then what happens. README.md has the
 // format.
-import unicode
 import ./network { Percent, Side }
 import ./offices { Office, OfficeId, Quorum, Roster }
 import ./pool { Lodging }
 import ./titles { Title, Transfer }
+import ./unseen { Misleading, People }
 
 pub type Step =
   | lodge(office: OfficeId, position: Size)  // The position is in the scenario's `lodgings`.
@@ -21,11 +21,8 @@ pub type Scenario {
   pub readonly lodgings: List<Lodging> = [],  // In the order of their lines.
   has_quorum_line: Bool = false,
   last_lodged: Map<(OfficeId, Text), Int> = Map(),  // By office and parcel.
-  people: Map<Text, Spelling> = Map(),              // By the name's appearance.
+  people: People = People(),
 }
-
-// A person's name as it was first written.
-data Spelling { name: Text, line: Int }
 
 pub type ScenarioError = at_line(number: Int, message: Text) | no_honest_office
 
@@ -45,7 +42,14 @@ fn mistake(take message: Text) -> Mistake { Mistake { message } }
 pub fn parse(text: Str) -> Scenario {
   var scenario = Scenario {}
   for index, line in text.lines() {
-    scenario.add_line(line, index + 1) catch e { fail ScenarioError.at_line(index + 1, e.message) }
+    scenario.add_line(line, index + 1) catch e {
+      message = match e {
+        Mistake(wrong) => wrong.message
+        Misleading(wrong) => wrong.message
+      }
+
+      fail ScenarioError.at_line(index + 1, message)
+    }
   }
 
   if scenario.honest_offices().is_empty() { fail ScenarioError.no_honest_office }
@@ -66,14 +70,9 @@ pub fn Scenario.lodged_before(self, line: Int) -> [Lodging] {
 
 fn Scenario.add_line(edit self, line: Str, number: Int) {
   (content, comment) = split_comment(line)
-  check_comment(comment)
   words = content.words().list()
-
-  // Names are printed in the report, where such a character could fake or hide a line.
-  if words.any(word => word.chars.any(char => char.is_unsafe_to_print())) {
-    fail mistake("a name can't have a control character")
-  }
-
+  unseen.check_comment(comment)
+  unseen.check_words(words)
   match words {
     [] => {}
     ["office" | "colluder" | "parcel", ..] if not @steps.is_empty() =>
@@ -85,7 +84,7 @@ fn Scenario.add_line(edit self, line: Str, number: Int) {
     }
     ["parcel", parcel, owner] => {
       if @owners.has(parcel) { fail mistake("there's already a parcel named {parcel}") }
-      @add_person(owner, number)
+      @people.add(owner, number)
       @owners[parcel] = :owned(owner)
     }
     ["quorum", share] => @set_quorum(share)
@@ -100,36 +99,6 @@ fn split_comment(line: Str) -> (Str, Str) {
   }
 
   (line, "")
-}
-
-// An editor may show what follows one of these as a line of its own, which would never be played.
-fn check_comment(comment: Str) {
-  for char in comment.chars {
-    if char is '\u{b}' | '\u{c}' | '\r' | '\u{85}' | '\u{2028}' | '\u{2029}' {
-      code = Int(char).hex(4).upper_ascii()
-      fail mistake("a comment can't have U+{code}, which looks like the end of a line")
-    }
-  }
-}
-
-// Names are compared as written, so a second spelling would be someone else who looks the same.
-fn Scenario.add_person(edit self, name: Str, line: Int) {
-  first = @people.get_or_insert(appearance(name), Spelling { name, line })
-  if first.name != name {
-    fail mistake(
-      "{name} looks like a name on line {first.line}, but is written with different characters"
-    )
-  }
-}
-
-// NFC comes last, since an unseen character can keep an accent from joining its letter.
-fn appearance(name: Str) -> Text {
-  var seen = ""
-  for char in name.chars {
-    if not char.is_space() and not unicode.is_default_ignorable(char) { seen.push_char(char) }
-  }
-
-  unicode.nfc(seen)
 }
 
 fn Scenario.add_office(edit self, name: Str, digits: Str) {
@@ -182,8 +151,8 @@ fn Scenario.read_lodging(edit self, name: Str, take transfer: Transfer) -> Step 
   office = @find_office(name)
   if @colluders.has(office) { fail mistake("{name} is a colluder, and takes no transfers") }
   if not @owners.has(transfer.parcel) { fail mistake("there's no parcel named {transfer.parcel}") }
-  if transfer.kind is :sale(seller) { @add_person(seller, transfer.number) }
-  @add_person(transfer.buyer, transfer.number)
+  if transfer.kind is :sale(seller) { @people.add(seller, transfer.number) }
+  @people.add(transfer.buyer, transfer.number)
 
   queue = (office, transfer.parcel)
   previous = @last_lodged.get(queue)
