@@ -112,6 +112,9 @@ fn find_conflict(record: Record) -> Conflict? {
     (low, high) = (finals[at - 1], finals[at])
     if not record.tree.descends_from(high, low) {
       proof conflicts_are_past_the_line(record, finals, at)
+
+      // A rival at `high`'s own height conflicts with it too, and is nearer than `low`. Otherwise
+      // the heights that are shown would depend on which of the two had been recorded first.
       if finals.get(at + 1) is some(rival) and rival.height == high.height {
         return Conflict { low: high, high: rival }
       }

@@ -12,8 +12,6 @@ pub data CheckpointId is Json { height: Size, digest: [u8; 32] }
 // The root of a chain has no batch, and is final from the start. Each expulsion makes a new one.
 pub fn root_at(height: Size) -> CheckpointId { CheckpointId { height, digest: [0; 32] } }
 
-pub const genesis = root_at(0)
-
 // A short form for people, such as "3:9f3c2a1b". `shown` has the ids that are printed with it.
 pub fn CheckpointId.label(self, shown: Set<CheckpointId>) -> Text {
   "{@height}:{codec.hex(@digest[..@bytes_to_show(shown)])}"

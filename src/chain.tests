@@ -1,6 +1,9 @@
 import random
 import ./builders { award, branch, sale, tree_of }
 
+// The root until the first expulsion.
+pub const genesis = root_at(0)
+
 test "a checkpoint descends from its own branch only" {
   left = branch(genesis, 3, proposer: 0)
   right = branch(left[0].id, 2, proposer: 1)

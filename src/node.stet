@@ -77,7 +77,7 @@ pub fn Node.new(take roster: Roster, take key: SigningKey) -> Node {
   claim result.office == old key.office and result.record.tally.roster == old roster
   claim result.record.tally.votes.is_empty()
 
-  root = chain.root_at(roster.since)
+  root = chain.root_at(roster.rounds_before)
   Node {
     office: key.office,
     record: Record(roster),
@@ -98,9 +98,9 @@ pub fn Node.start_afresh(
   require roster.total > 0
   claim @office == old @office and @signed() == (old self).signed()
   claim @record.tally.roster == old roster and @record.tally.votes.is_empty()
-  claim @head == chain.root_at(old roster.since)
+  claim @head == chain.root_at(old roster.rounds_before)
 
-  root = chain.root_at(roster.since)
+  root = chain.root_at(roster.rounds_before)
   @record = Record(roster)
   @head = root
   @anchor = root
@@ -131,7 +131,7 @@ pub fn Node.receive(edit self, message: Message) {
 
   proof chain.descent_lasts(old @record.tree, @record.tree, @head, @record.tree.root)
   proof chain.descent_lasts(old @record.tree, @record.tree, @anchor, @head)
-  proof record.ancestry_is_settled(old @record, @record.tree, @head)
+  proof record.ancestry_is_fixed(old @record, @record.tree, @head)
   for at, link in links {
     invariant is_final(@record.standing, @head) and descends(@record.tree, @anchor, @head)
     invariant descends(@record.tree, @head, old @head)

@@ -17,7 +17,7 @@ pub type Roster {
   pub readonly offices: List<Office> = [],
   pub readonly total: Int = 0,
   pub readonly quorum: Quorum = two_thirds,
-  pub readonly since: Size = 0,  // How many rounds had been played when it came into force.
+  pub readonly rounds_before: Size = 0,  // How many had been played when it came into force.
 }
   claim @total == @offices.sum(office => office.weight)
 
@@ -35,14 +35,14 @@ pub fn Roster.set_quorum(edit self, quorum: Quorum) { @quorum = quorum }
 
 // The roster that's in force after an expulsion. The expelled keep their places, since a
 // checkpoint's hash covers its proposer's position.
-pub fn Roster.without(self, expelled: [OfficeId], since: Size) -> Roster {
-  claim result.since == since and is_without(result, self, id => expelled.has(id))
+pub fn Roster.without(self, expelled: [OfficeId], rounds_before: Size) -> Roster {
+  claim result.rounds_before == rounds_before and is_without(result, self, id => expelled.has(id))
 
   offices = List.filled_by(@offices.size, id => {
     if expelled.has(id) { Office { ..@offices[id], weight: 0 } } else { @offices[id] }
   })
 
-  Roster { total: offices.sum(office => office.weight), offices, quorum: @quorum, since }
+  Roster { total: offices.sum(office => office.weight), offices, quorum: @quorum, rounds_before }
 }
 
 pub fn Roster.find(self, name: Str) -> OfficeId? {

@@ -15,9 +15,9 @@ test "the total may be as large as an Int, but no larger" {
 }
 
 test "an expelled office keeps its place, and its weight leaves the total" {
-  roster = roster_of([5, 2, 1, 4]).without([0], since: 3).without([3], since: 7)
+  roster = roster_of([5, 2, 1, 4]).without([0], rounds_before: 3).without([3], rounds_before: 7)
   expect roster.total == 3 and roster.is_quorum(2)
-  expect roster.find("o2") == 2 and roster.since == 7
+  expect roster.find("o2") == 2 and roster.rounds_before == 7
 }
 
 test "exactly the quorum is enough, however large the weights" {
@@ -29,6 +29,7 @@ test "exactly the quorum is enough, however large the weights" {
 }
 
 test "after an expulsion, the quorum is the same share of the weight that remains" {
-  roster = roster_of([5, 5, 10], Quorum { numerator: 3, denominator: 4 }).without([2], since: 1)
+  roster =
+    roster_of([5, 5, 10], Quorum { numerator: 3, denominator: 4 }).without([2], rounds_before: 1)
   expect roster.is_quorum(8) and not roster.is_quorum(7)
 }

@@ -23,7 +23,7 @@ pub type Record {
   pub readonly tally: Tally,
   pub readonly standing: Standing,
 }
-  claim @tree.root == root_at(@tally.roster.since) and @standing.root == @tree.root
+  claim @tree.root == root_at(@tally.roster.rounds_before) and @standing.root == @tree.root
   // Nothing is justified or final without the votes for it, and nothing that has them is left out.
   claim is_earned(@standing, @tree, @tally)
   claim every link: Link {
@@ -101,7 +101,7 @@ pub spec fn explains(links: [Link], later: Standing, earlier: Standing) -> Bool 
 pub fn Record.new(take roster: Roster) -> Record {
   require roster.total > 0
 
-  root = root_at(roster.since)
+  root = root_at(roster.rounds_before)
   Record { tree: Tree(root), tally: Tally(roster), standing: Standing { root } }
 }
 
@@ -114,7 +114,7 @@ pub fn Record.add_checkpoint(edit self, take checkpoint: Checkpoint) -> List<Lin
 
   @tree.add(checkpoint)
   proof chain.all_descent_lasts(old @tree, @tree)
-  @standing.settle(@tree, @tally)
+  @standing.count_ready_links(@tree, @tally)
 }
 
 // Returns the links that now justify their targets, and didn't before.
@@ -140,7 +140,7 @@ pub fn Record.add_vote(edit self, vote: Vote) -> List<Link> {
   }
 
   @standing.waiting.push(vote.link)
-  @standing.settle(@tree, @tally)
+  @standing.count_ready_links(@tree, @tally)
 }
 
 // Takes in all that another record has.
@@ -159,7 +159,7 @@ pub fn Record.add_all(edit self, other: Record) {
 
   @tree.add_all(other.tree)
   proof chain.all_descent_lasts(old @tree, @tree)
-  _ = @standing.settle(@tree, @tally)
+  _ = @standing.count_ready_links(@tree, @tally)
   spec tree = @tree
   for _, vote in other.tally.votes {
     invariant identical(@tree, tree) and @tally.roster == old @tally.roster
@@ -224,7 +224,7 @@ fn Record.final_tips(self) -> List<CheckpointId> {
 }
 
 // Counts the waiting links that are ready, which may make others ready in turn, and returns them.
-fn Standing.settle(edit self, tree: Tree, tally: Tally) -> List<Link> {
+fn Standing.count_ready_links(edit self, tree: Tree, tally: Tally) -> List<Link> {
   proved require is_earned(self, tree, tally) and is_tracked(self, tally)
   claim is_earned(self, tree, tally) and is_tracked(self, tally) and keeps_all(self, old self)
   claim every link in @waiting { not justifies(self, tree, tally, link) }
@@ -263,7 +263,7 @@ pub proof fn justified_is_rooted(record: Record, id: CheckpointId) {
 }
 
 // So checkpoints that arrive later give it no new ancestors.
-pub proof fn ancestry_is_settled(record: Record, later: Tree, ancestor: CheckpointId) {
+pub proof fn ancestry_is_fixed(record: Record, later: Tree, ancestor: CheckpointId) {
   require chain.extends(later, record.tree) and ancestor.height >= later.root.height
   claim every id: CheckpointId {
     if is_justified(record.standing, id) and descends(later, id, ancestor) {

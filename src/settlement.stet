@@ -69,8 +69,8 @@ fn settle(opening: Titles, histories: [List<Transfer>], line: Int) -> Titles {
 
   // A dispute only changes by a later award to one of its claimants.
   claim every parcel, title in opening.owners {
-    if title is :disputed(names, since) and result.owners.get(parcel) != title {
-      any history in histories { has_award(history, parcel, names, since) }
+    if title is :disputed(names, inquiry_line) and result.owners.get(parcel) != title {
+      any history in histories { has_award(history, parcel, names, inquiry_line) }
     }
   }
 
@@ -113,8 +113,10 @@ spec fn is_settled(
 
 // A new dispute dates from the inquiry's line, and has several claimants, in byte order.
 spec fn is_well_formed(title: Title?, line: Int) -> Bool {
-  if title is some(:disputed(names, since)) {
-    since == line and names.size > 1 and every at in 1..names.size { names[at - 1] < names[at] }
+  if title is some(:disputed(names, inquiry_line)) {
+    inquiry_line == line
+      and names.size > 1
+      and every at in 1..names.size { names[at - 1] < names[at] }
   } else {
     true
   }
@@ -222,7 +224,7 @@ fn settle_title(opening: Title, rivals: [List<Transfer>], line: Int) -> Title {
   match names {
     [] => opening
     [owner] => :owned(owner)
-    else => :disputed(names, since: line)
+    else => :disputed(names, inquiry_line: line)
   }
 }
 

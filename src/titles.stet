@@ -13,8 +13,8 @@ pub spec fn is_sale_by(transfer: Transfer, person: Text) -> Bool {
   transfer.kind is :sale(seller) and seller == person
 }
 
-// `since` is the line of the inquiry that opened the dispute.
-pub type Title = owned(Text) | disputed(claimants: List<Text>, since: Int)
+// A dispute has the line of the inquiry that opened it.
+pub type Title = owned(Text) | disputed(claimants: List<Text>, inquiry_line: Int)
 
 // This person is the owner or a claimant.
 pub spec fn is_holder(title: Title?, person: Text) -> Bool {
@@ -29,8 +29,8 @@ pub spec fn is_holder(title: Title?, person: Text) -> Bool {
 pub spec fn is_allowed(title: Title?, transfer: Transfer) -> Bool {
   match transfer.kind {
     :sale(seller) => title is some(:owned(owner)) and owner == seller
-    :award => title is some(:disputed(claimants, since))
-      and transfer.number > since
+    :award => title is some(:disputed(claimants, inquiry_line))
+      and transfer.number > inquiry_line
       and claimants.has(transfer.buyer)
   }
 }
@@ -49,7 +49,7 @@ spec fn is_true_of(reason: Refusal, title: Title?, transfer: Transfer) -> Bool {
   match reason {
     :not_owner => false
     :not_disputed => title is not some(:disputed(_, _))
-    :too_early => title is some(:disputed(_, since)) and transfer.number <= since
+    :too_early => title is some(:disputed(_, inquiry_line)) and transfer.number <= inquiry_line
     :not_claimant => not is_holder(title, transfer.buyer)
   }
 }
@@ -86,8 +86,8 @@ fn decide(title: read Title?, transfer: Transfer) -> Outcome {
     return if is_owner { :applied } else { :refused(:not_owner) }
   }
 
-  some(:disputed(claimants, since)) = title else return :refused(:not_disputed)
-  if transfer.number <= since { return :refused(:too_early) }
+  some(:disputed(claimants, inquiry_line)) = title else return :refused(:not_disputed)
+  if transfer.number <= inquiry_line { return :refused(:too_early) }
   if claimants.has(transfer.buyer) { :applied } else { :refused(:not_claimant) }
 }
 
@@ -163,11 +163,16 @@ pub spec fn follows_from(titles: Titles, opening: Titles, history: [Transfer]) -
     })
 }
 
-pub spec fn has_award(history: [Transfer], parcel: Text, claimants: [Text], since: Int) -> Bool {
+pub spec fn has_award(
+  history: [Transfer],
+  parcel: Text,
+  claimants: [Text],
+  inquiry_line: Int,
+) -> Bool {
   any award in history {
     award.parcel == parcel
       and award.kind is :award
-      and award.number > since
+      and award.number > inquiry_line
       and claimants.has(award.buyer)
   }
 }
@@ -186,8 +191,8 @@ pub fn replay(opening: Titles, transfers: [Transfer]) -> Titles {
 
   // A dispute only ends by a later award to one of its claimants.
   claim every parcel, title in opening.owners {
-    if title is :disputed(claimants, since) and result.owners.get(parcel) != title {
-      has_award(transfers, parcel, claimants, since)
+    if title is :disputed(claimants, inquiry_line) and result.owners.get(parcel) != title {
+      has_award(transfers, parcel, claimants, inquiry_line)
     }
   }
 

@@ -32,8 +32,8 @@ test "a transfer can't create a parcel" {
   expect titles.outcomes[1] == :refused(:not_owner)
 }
 
-fn after_dispute(transfers: [Transfer], since: Int = 0) -> Titles {
-  replay(mill(:disputed(["bo", "cy"], since)), transfers)
+fn after_dispute(transfers: [Transfer], inquiry_line: Int = 0) -> Titles {
+  replay(mill(:disputed(["bo", "cy"], inquiry_line)), transfers)
 }
 
 test "a disputed parcel can't be sold, or awarded to an outsider" {
@@ -50,7 +50,7 @@ test "the first award to a claimant ends the dispute" {
 }
 
 test "an award from before the dispute is refused for that, whoever it's to" {
-  titles = after_dispute([award(4, each("ada", "bo")), award(6, "cy")], since: 5)
+  titles = after_dispute([award(4, each("ada", "bo")), award(6, "cy")], inquiry_line: 5)
   expect titles.outcomes.values() == [:refused(:too_early), :applied]
 }
 

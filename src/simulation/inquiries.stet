@@ -86,7 +86,7 @@ fn Simulation.expel(edit self, accused: [OfficeId], line: Int, lodged: [Lodging]
   decided: Decided = Frozen.of(Set.of(@opening.outcomes.keys()))
   undecided = lodged.filter(lodging => not decided.has(lodging.transfer.number))
 
-  @roster = @roster.without(accused, since: @round)
+  @roster = @roster.without(accused, rounds_before: @round)
   @colluders.expel(accused)
   @network.drop_all()
   for _, edit node in @nodes { node.start_afresh(@roster, decided, undecided) }
