@@ -230,7 +230,8 @@ pub fn Tree.transfers_between(self, ancestor: CheckpointId, id: CheckpointId) ->
     at = checkpoint.parent
   }
 
-  newest_first.reversed()
+  newest_first.reverse()
+  newest_first
 }
 
 proof fn shortcut_is_sound(tree: Tree, id: CheckpointId, ancestor: CheckpointId) {

@@ -25,15 +25,11 @@ pub fn Colluders.expel(edit self, accused: [OfficeId]) {
   @keys.retain((office, _) => not accused.has(office))
 }
 
-// Each colluder on the side votes for all of these links, whatever it has signed before.
-pub fn Colluders.back(self, side: Side, links: [Link]) -> List<Vote> {
-  claim every vote in result { @has(vote.office) }
-
-  var cast = List<Vote>()
+// Each colluder on the side backs every link that an honest office there voted for, whatever it has
+// signed before. `voters` has one such office for each link, which is handed the vote to pass on.
+pub fn Colluders.back(self, side: Side, voters: Map<Link, OfficeId>, hand: fn(OfficeId, Vote)) {
   for office in side {
     key = @keys.get(office) else continue
-    for link in links { cast.push(key.sign(link)) }
+    for link, voter in voters { hand(voter, key.sign(link)) }
   }
-
-  cast
 }

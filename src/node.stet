@@ -84,7 +84,7 @@ pub fn Node.new(take roster: Roster, take key: SigningKey) -> Node {
     head: root,
     anchor: root,
     voter: Voter(key),
-    pool: Pool(root, Frozen.of(Set())),
+    pool: Pool(root, Frozen.of(Map())),
   }
 }
 

@@ -123,7 +123,7 @@ test "an office that starts afresh builds on the new root, by the weights that a
   expect node.vote(5) is not none
 
   undecided = [Lodging { transfer: sale(2, "ada", "cy") }]
-  decided: Decided = Frozen.of(Set())
+  decided: Decided = Frozen.of(Map())
   node.start_afresh(roster_of([1, 1, 1]).without([1, 2], rounds_before: 5), decided, undecided)
   expect node.head == CheckpointId { height: 5, digest: [0; 32] }
   for round in 6..=7 {

@@ -1,14 +1,14 @@
 // The transfers that an office has heard of, and which of them can go into its next batch.
 import ./chain { CheckpointId, Tree }
-import ./titles { Transfer }
+import ./titles { Outcome, Transfer }
 
 // News of a transfer. It has to wait for `previous`, the number of the last transfer of that parcel
 // that was lodged at the same office. Only the transfer goes into a batch, and so into a hash.
 pub data Lodging { transfer: Transfer, previous: Int? = none }
 
-// The numbers of the transfers that were decided before the last expulsion. They never come up in
-// a batch again, so nothing waits for them. All the offices share one set.
-pub type Decided = Frozen<Set<Int>>
+// The transfers that were decided before the last expulsion, by number. They never come up in a
+// batch again, so nothing waits for them. All the offices share one copy.
+pub type Decided = Frozen<Map<Int, Outcome>>
 
 // Each transfer is known by its number.
 pub type Pool {
@@ -25,14 +25,16 @@ pub fn Pool.new(root: CheckpointId, take decided: Decided) -> Pool { Pool { tip:
 // News of a transfer can come after its batch.
 pub fn Pool.add(edit self, lodging: Lodging) {
   number = lodging.transfer.number
-  @heard[number] = lodging
-  if lodging.previous is some(previous) { @next[previous] = number }
+  is_decided = lodging.previous is some(earlier) and @decided.has(earlier)
+  previous = if is_decided { none } else { lodging.previous }
+  @heard[number] = Lodging { transfer: lodging.transfer, previous }
+  if previous is some(awaited) { @next[awaited] = number }
   @refresh(number)
 }
 
 // Returns the transfers that aren't in the history of `tip`, in the order that they were lodged. So
 // a transfer on a branch that was given up goes into a new batch. One is left out until its
-// previous one is in that history, this batch or `decided`, and until then it costs no time here.
+// previous one is in that history or this batch, and until then it costs no time here.
 pub fn Pool.next_batch(edit self, tree: Tree, tip: CheckpointId) -> List<Transfer> {
   claim every at in 1..result.size { result[at - 1].number <= result[at].number }
 
@@ -69,8 +71,7 @@ fn Pool.recount(edit self, number: Int, change: Int) {
 
 fn Pool.refresh(edit self, number: Int) {
   lodging = @heard.get(number) else return
-  has_to_wait =
-    lodging.previous is some(previous) and not @is_included(previous) and not @decided.has(previous)
+  has_to_wait = lodging.previous is some(previous) and not @is_included(previous)
   if has_to_wait or @is_included(number) { @ready.swap_remove(number) } else { @ready.add(number) }
 }
 

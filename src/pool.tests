@@ -2,7 +2,7 @@ import random
 import ./builders { sale, tree_of }
 import ./chain { Checkpoint, genesis }
 
-fn empty_pool() -> Pool { Pool(genesis, Frozen.of(Set())) }
+fn empty_pool() -> Pool { Pool(genesis, Frozen.of(Map())) }
 
 test "a batch is in order, and leaves out what's final or on its branch already" {
   sales = List.filled_by(5, number => sale(number, "ada", "bo"))
@@ -25,7 +25,7 @@ test "a batch is in the order of its lines, whatever order they were heard in" (
 }
 
 test "a transfer doesn't wait for one that was decided before an expulsion" {
-  var pool = Pool(genesis, Frozen.of(Set.of([1])))
+  var pool = Pool(genesis, Frozen.of(Map.of_pairs([(1, Outcome.applied)])))
   pool.add(Lodging { transfer: sale(3, "ada", "bo"), previous: 1 })
   pool.add(Lodging { transfer: sale(4, "ada", "cy"), previous: 2 })
   expect pool.next_batch(Tree(genesis), genesis) == [sale(3, "ada", "bo")]

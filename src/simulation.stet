@@ -173,8 +173,7 @@ fn Simulation.take_turns_proposing(edit self) {
   }
 }
 
-// The side's honest offices vote, and its colluders back each of their links. The network only
-// joins honest offices, so a colluder's vote is passed on by the first that voted for that link.
+// The side's honest offices vote, and then its colluders.
 fn Simulation.vote(edit self, side: Side) {
   var first_voters = Map<Link, OfficeId>()
   for office in side {
@@ -184,9 +183,7 @@ fn Simulation.vote(edit self, side: Side) {
     _ = first_voters.get_or_insert(vote.link, office)
   }
 
-  for vote in @colluders.back(side, first_voters.keys()) {
-    @network.send(first_voters[vote.link], :vote(vote))
-  }
+  @colluders.back(side, first_voters, (voter, vote) => @network.send(voter, :vote(vote)))
 }
 
 fn Simulation.deliver(edit self) {

@@ -83,7 +83,7 @@ fn Simulation.expel(edit self, accused: [OfficeId], line: Int, lodged: [Lodging]
 
   records = @nodes.map((_, node) => node.record)
   @opening = settlement.settle_records(@opening, @roster, records, line)
-  decided: Decided = Frozen.of(Set.of(@opening.outcomes.keys()))
+  decided: Decided = Frozen.of(@opening.outcomes)
   undecided = lodged.filter(lodging => not decided.has(lodging.transfer.number))
 
   @roster = @roster.without(accused, rounds_before: @round)
