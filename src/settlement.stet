@@ -262,6 +262,7 @@ fn settle_outcomes(opening: Titles, histories: [List<Transfer>]) -> Map<Int, Out
 
   var outcomes = copy opening.outcomes
   for at, history in histories {
+    // The outcomes so far are those of the histories so far.
     invariant every number: Int {
       is_merged(outcomes.get(number), opening, histories[..at], number)
     }

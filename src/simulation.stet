@@ -183,7 +183,11 @@ fn Simulation.vote(edit self, side: Side) {
     _ = first_voters.get_or_insert(vote.link, office)
   }
 
-  @colluders.back(side, first_voters, (voter, vote) => @network.send(voter, :vote(vote)))
+  @colluders.back(side, first_voters, (voter, vote) => {
+    // A colluder's vote is never in an honest office's name.
+    prove not @nodes.has(vote.office)
+    @network.send(voter, :vote(vote))
+  })
 }
 
 fn Simulation.deliver(edit self) {
